@@ -1,0 +1,24 @@
+# Notes
+
+## Open questions about the spec
+- **Can a footprint be rotated?** The spec only says "rectangle". Here its sides run along the bin's
+  axes. Record rotated jaws by their bounding box, which may void more rivals but never fewer.
+- **How are "best", "can reach" and a failed pick known?** The spec gives no format. Here the
+  recording says, for each grasp, its score, which arms reach it and whether its pick fails.
+- **When does a successful pick's claim end?** The spec only releases a failed one. Here it lasts
+  until the frame ends, so an arm picks at most one object from a frame. No claim carries over.
+- **May a failed grasp be tried again?** Here neither arm tries it again in that frame.
+- **What counts as a collision avoided, or a grasp lost?** Here an arm avoids a collision when the
+  other arm's claim keeps it from its first choice. It loses each grasp that it passes over because
+  of the other arm's claim, and doesn't get to try later.
+
+## Rules that must always hold
+1. The arms never hold claims on the same object, or on footprints that overlap.
+2. Footprints overlap only if they share interior area, whichever way round it's asked. Touching
+   isn't overlapping.
+3. A claim voids all its rivals in the same step, and nothing else. A voided grasp is never claimed.
+4. A failed pick releases its claim, which revives just the rivals that conflict with no other live
+   claim.
+5. An arm claims the best open grasp that it can reach, and never waits while there is one.
+6. Every replay ends, and an arm goes without a pick only if nothing is left for it.
+7. The report tells what happened: each pick, each collision avoided and each grasp lost.
