@@ -1,0 +1,31 @@
+// A candidate grasp, and when two of them are rivals.
+import ./footprint { Footprint, share_area }
+
+pub type Arm = left | right
+
+pub table Arm.other(self) -> Arm {
+  :left  => :right
+  :right => :left
+}
+
+// Higher is better.
+pub type Score = F64 where not it.is_nan()
+
+pub data Grasp {
+  object: Text,
+  footprint: Footprint,
+  score: Score,
+  reach: List<Arm> = [:left, :right],  // the arms that can reach it
+  pick_fails: Bool = false,  // how a pick with it ends, which a planner only learns by trying
+}
+
+pub spec fn are_rivals(a: Grasp, b: Grasp) -> Bool {
+  a.object == b.object or share_area(a.footprint, b.footprint)
+}
+
+pub fn Grasp.conflicts_with(self, other: Grasp) -> Bool {
+  claim result == are_rivals(self, other)
+  claim result == are_rivals(other, self)
+
+  @footprint.overlaps(other.footprint) or @object == other.object
+}
