@@ -94,3 +94,44 @@ pub fn Board.claim_grasp(edit self, arm: Arm, index: Size) -> Bool {
 
   true
 }
+
+// Keeps the claim of an arm whose pick succeeded. Returns false if it had no pick under way.
+pub fn Board.confirm(edit self, arm: Arm) -> Bool {
+  claim result == (old @statuses).has(:picking(arm))
+  claim identical(@grasps, old @grasps)
+  claim every index, before in old @statuses {
+    @statuses[index] == if before == :picking(arm) { :picked(arm) } else { before }
+  }
+
+  index = @statuses.find(:picking(arm)) else return false
+  @statuses[index] = :picked(arm)
+  true
+}
+
+// Releases the claim of an arm whose pick failed, and revives the rivals that no other live claim
+// conflicts with. Returns false if the arm had no pick under way.
+pub fn Board.release(edit self, arm: Arm) -> Bool {
+  claim result == (old @statuses).has(:picking(arm))
+  claim identical(@grasps, old @grasps)
+  claim every index, before in old @statuses {
+    @statuses[index]
+      == if before == :picking(arm) {
+        :failed
+      } else if before is :voided and not has_live_rival(@grasps, @statuses, index) {
+        :open
+      } else {
+        before
+      }
+  }
+
+  released = @statuses.find(:picking(arm)) else return false
+  remaining = @held_by(arm.other())
+  @statuses[released] = :failed
+  for index, edit status in @statuses {
+    if status is not :voided { continue }
+    if remaining is some(held) and @grasps[held].conflicts_with(@grasps[index]) { continue }
+    status = :open
+  }
+
+  true
+}

@@ -30,3 +30,30 @@ test "an arm holds one claim, on a grasp that it can reach" {
   expect board.claim_grasp(:left, 0)
   expect not board.claim_grasp(:left, 2)
 }
+
+test "a release revives the claim's rivals, but not the grasp that failed" {
+  var board = crowded_board()
+  expect board.claim_grasp(:left, 0)
+  expect board.release(:left)
+  expect board.statuses == [:failed, :open, :open, :open, :open]
+  expect not board.claim_grasp(each(Arm.all), 0)
+}
+
+test "a rival of both claims stays voided until both are released" {
+  var board = crowded_board()
+  expect board.claim_grasp(:left, 0)
+  expect board.claim_grasp(:right, 2)
+  expect board.release(:left)
+  expect board.statuses == [:failed, :voided, :picking(:right), :open, :open]
+  expect board.release(:right)
+  expect board.statuses == [:failed, :open, :failed, :open, :open]
+}
+
+test "a successful pick's claim can't be released" {
+  var board = crowded_board()
+  expect not board.confirm(:left)
+  expect board.claim_grasp(:left, 0)
+  expect board.confirm(:left)
+  expect not board.release(:left)
+  expect board.statuses == [:picked(:left), :voided, :open, :voided, :open]
+}
