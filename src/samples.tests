@@ -14,3 +14,44 @@ pub fn grasp_at(
   footprint = Footprint { x: Extent { from, to }, y: Extent { from: 0, to: 10 } }
   Grasp { object, footprint, score, reach, pick_fails }
 }
+
+// Generated frames use few objects, places and scores, so that rivals, touching edges and ties are
+// all common.
+pub type Place = Int where 0 <= it <= 3
+pub type Width = Int where 1 <= it <= 2
+pub type Rank = Int where 0 <= it <= 2
+pub type Object = bolt | nut | pin | washer
+
+pub table Reach | arms: List<Arm> {
+  both          | [:left, :right]
+  left          | [:left]
+  right         | [:right]
+  neither       | []
+}
+
+pub data Sample {
+  object: Object,
+  x: Place,
+  y: Place,
+  width: Width,
+  depth: Width,
+  score: Rank,
+  reach: Reach,
+  pick_fails: Bool,
+}
+
+pub type Samples = List<Sample> where it.size <= 7
+
+fn extent(from: Place, size: Width) -> Extent {
+  Extent { from: Millimeters.units(from * 1000), to: Millimeters.units((from + size) * 1000) }
+}
+
+pub fn grasps_of(samples: [Sample]) -> List<Grasp> {
+  samples.map(sample => Grasp {
+    object: sample.object.name,
+    footprint: Footprint { x: extent(sample.x, sample.width), y: extent(sample.y, sample.depth) },
+    score: F64(sample.score),
+    reach: sample.reach.arms,
+    pick_fails: sample.pick_fails,
+  })
+}
