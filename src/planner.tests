@@ -1,0 +1,83 @@
+import sim
+import ./model { clash }
+import ./samples { Object, Sample, Samples, grasp_at, grasps_of }
+
+// Whether no two live claims conflict, and just their untried rivals are voided.
+fn keeps_the_rules(samples: [Sample], statuses: [board.Status]) -> Bool {
+  for index, status in statuses {
+    var has_live_rival = false
+    for rival, sample in samples {
+      if rival != index and statuses[rival].is_live() and clash(sample, samples[index]) {
+        has_live_rival = true
+      }
+    }
+
+    if status is not :failed and has_live_rival != (status is :voided) { return false }
+  }
+
+  true
+}
+
+test "at every step of a replay, no two live claims conflict" (samples: Samples) {
+  grasps = grasps_of(samples)
+  with Bin = SharedBoard { board: Board(grasps) } {
+    _ = always(() => keeps_the_rules(samples, Bin.board.statuses), () => plan_both(grasps))
+  }
+}
+
+// Every grasp clashes with its neighbors, and the best five fail.
+fn chain() -> List<Sample> {
+  List.filled_by(8, index => Sample {
+    object: Object.all[index % 4],
+    x: index / 2,
+    y: index % 2,
+    width: 2,
+    depth: 1,
+    score: 0,
+    reach: :both,
+    pick_fails: index < 5,
+  })
+}
+
+test "no two live claims conflict in a crowded bin, in whatever order the arms run" {
+  samples = chain()
+  grasps = grasps_of(samples)
+  with Bin = SharedBoard { board: Board(grasps) } {
+    outcomes = always(
+      () => keeps_the_rules(samples, Bin.board.statuses),
+      () => simulate(only: [], () => plan_both(grasps)),
+    )
+    expect outcomes.any(outcome => outcome.picked is not none)
+  }
+}
+
+test "neither arm waits for the other's pick to claim a grasp of its own" {
+  sim.set_max_delay(0ms)
+  grasps = [grasp_at("bolt", 0, 10), grasp_at("nut", 10, 20)]
+  with Bin = SharedBoard { board: Board(grasps) } {
+    expect Bin.claim_grasp(:left, 0)  // This pick never ends.
+    expect plan(:right, grasps).picked == 1
+  }
+}
+
+test "an arm picks a rival that the other's failed pick revives" {
+  grasps = [
+    grasp_at("bolt", 0, 10, reach: [:left], pick_fails: true),
+    grasp_at("nut", 5, 15, reach: [:right]),
+  ]
+  with Bin = SharedBoard { board: Board(grasps) } {
+    expect Bin.claim_grasp(:left, 0)
+    (outcome, _) = simulate(
+      only: [],
+      () => tasks.all(
+        () => plan(:right, grasps),
+        () => {
+          _ = tasks.sleep(1h)
+          bin.end_pick(:left, succeeded: false)
+        },
+      ),
+    )
+    expect outcome
+      == Outcome { arm: :right, picked: 1, avoided: [Collision { wanted: 1, held: 0 }] }
+  }
+}
