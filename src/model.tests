@@ -1,6 +1,8 @@
 // A slow model of the spec, which shares no logic with the program. It only records the claims and
 // the failures, and works out what's voided whenever it's asked.
+import ./choice { Collision }
 import ./grasp { Arm }
+import ./planner { Outcome }
 import ./samples { Sample }
 
 fn floor_tiles(sample: Sample) -> List<(Int, Int)> {
@@ -41,4 +43,57 @@ pub fn Model.claim_best(edit self, arm: Arm) -> Size? {
 
 pub fn Model.release(edit self, arm: Arm) {
   @failed.add(@claims.swap_remove(arm) else panic("the arm holds a claim"))
+}
+
+// A frame's replay, partway through.
+data Run { model: Model, outcomes: List<Outcome>, is_done: List<Bool> }
+
+// Lets one arm end the pick that it has begun, or else look for a grasp.
+fn Run.step(edit self, arm: Arm) {
+  edit outcome = @outcomes[Int(arm)]
+  if @model.claims.get(arm) is some(held) {
+    if @model.samples[held].pick_fails {
+      outcome.failed.push(held)
+      @model.release(arm)
+    } else {
+      outcome.picked = held
+      @is_done[Int(arm)] = true
+    }
+
+    return
+  }
+
+  wishes = @model.wishes(arm)
+  got = @model.claim_best(arm)
+  for wish in wishes {
+    if wish == got { break }
+    outcome.lost.add(wish)
+  }
+
+  if got is some(index) { outcome.lost.retain(lost => lost != index) }
+  if wishes.first() is some(wanted) and wanted != got {
+    for holder, held in @model.claims {
+      if holder != arm { outcome.avoided.push_unique(Collision { wanted, held }) }
+    }
+  }
+
+  if got is none and (wishes.is_empty() or @is_done.has(true)) { @is_done[Int(arm)] = true }
+}
+
+// How a frame can end, over every order in which the arms can take their steps.
+pub fn possible_outcomes(samples: [Sample]) -> List<List<Outcome>> {
+  outcomes = Arm.all.map(arm => Outcome { arm })
+  var runs: List<Run> = [Run { model: Model { samples }, outcomes, is_done: [false, false] }]
+  var explored = 0
+  while explored < runs.size {
+    for arm in Arm.all {
+      var run = copy runs[explored]
+      if not run.is_done[Int(arm)] { run.step(arm) }
+      runs.push_unique(run)
+    }
+
+    explored += 1
+  }
+
+  runs.filter(run => not run.is_done.has(false)).map(run => run.outcomes)
 }

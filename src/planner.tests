@@ -1,5 +1,5 @@
 import sim
-import ./model { clash }
+import ./model { clash, possible_outcomes }
 import ./samples { Object, Sample, Samples, grasp_at, grasps_of }
 
 // Whether no two live claims conflict, and just their untried rivals are voided.
@@ -25,7 +25,7 @@ test "at every step of a replay, no two live claims conflict" (samples: Samples)
   }
 }
 
-// Every grasp clashes with its neighbors, and the best five fail.
+// Two rows of grasps, each of which overlaps its neighbors. The best five fail.
 fn chain() -> List<Sample> {
   List.filled_by(8, index => Sample {
     object: Object.all[index % 4],
@@ -79,5 +79,29 @@ test "an arm picks a rival that the other's failed pick revives" {
     )
     expect outcome
       == Outcome { arm: :right, picked: 1, avoided: [Collision { wanted: 1, held: 0 }] }
+  }
+}
+
+test "a replay ends as the model does, for some order of the arms' steps" (samples: Samples) {
+  expect possible_outcomes(samples).has(replay(grasps_of(samples)))
+}
+
+test "a crowded bin ends as the model does, in whatever order the arms run" {
+  samples = copy chain()[2..7]  // The model is slow, and this leaves time for many orders.
+  outcomes = simulate(only: [], () => replay(grasps_of(samples)))
+  expect possible_outcomes(samples).has(outcomes)
+}
+
+test "an arm goes without a pick only if each grasp it reaches fails or is taken" (
+  samples: Samples,
+) {
+  outcomes = replay(grasps_of(samples))
+  for outcome in outcomes {
+    if outcome.picked is not none { continue }
+    others_pick = outcomes[Int(outcome.arm.other())].picked
+    for sample in samples {
+      is_taken = others_pick is some(index) and clash(samples[index], sample)
+      expect sample.pick_fails or is_taken or not sample.reach.arms.has(outcome.arm)
+    }
   }
 }
