@@ -1,4 +1,5 @@
 // A candidate grasp, and when two of them are rivals.
+import json { Json }
 import ./footprint { Footprint, share_area }
 
 pub type Arm = left | right
@@ -11,8 +12,13 @@ pub table Arm.other(self) -> Arm {
 // Higher is better.
 pub type Score = F64 where not it.is_nan()
 
-pub data Grasp {
-  object: Text,
+// The report prints names as they are, so one can't hold a line break or a terminal's escape.
+pub type ObjectName = Text
+  where not it.is_blank(), "can't be blank",
+    not it.chars.any(Char.is_unsafe_to_print), "can't have a control character"
+
+pub data Grasp is Json {
+  object: ObjectName,
   footprint: Footprint,
   score: Score,
   reach: List<Arm> = [:left, :right],  // the arms that can reach it
