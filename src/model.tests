@@ -80,8 +80,17 @@ fn Run.step(edit self, arm: Arm) {
   if got is none and (wishes.is_empty() or @is_done.has(true)) { @is_done[Int(arm)] = true }
 }
 
-// How a frame can end, over every order in which the arms can take their steps.
-pub fn possible_outcomes(samples: [Sample]) -> List<List<Outcome>> {
+// Failures and collisions are only ever added, so a run that has a wrong one is a dead end.
+fn Run.may_lead_to(self, ending: [Outcome]) -> Bool {
+  @outcomes.all(outcome => {
+    last = ending[Int(outcome.arm)]
+    last.failed.first_items(outcome.failed.size) == outcome.failed
+      and last.avoided.first_items(outcome.avoided.size) == outcome.avoided
+  })
+}
+
+// Whether the frame ends like this for some order in which the arms can take their steps.
+pub fn can_end_with(samples: [Sample], ending: [Outcome]) -> Bool {
   outcomes = Arm.all.map(arm => Outcome { arm })
   var runs: List<Run> = [Run { model: Model { samples }, outcomes, is_done: [false, false] }]
   var explored = 0
@@ -89,11 +98,11 @@ pub fn possible_outcomes(samples: [Sample]) -> List<List<Outcome>> {
     for arm in Arm.all {
       var run = copy runs[explored]
       if not run.is_done[Int(arm)] { run.step(arm) }
-      runs.push_unique(run)
+      if run.may_lead_to(ending) { runs.push_unique(run) }
     }
 
     explored += 1
   }
 
-  runs.filter(run => not run.is_done.has(false)).map(run => run.outcomes)
+  runs.any(run => not run.is_done.has(false) and run.outcomes == ending)
 }

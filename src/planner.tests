@@ -1,5 +1,5 @@
 import sim
-import ./model { clash, possible_outcomes }
+import ./model { can_end_with, clash }
 import ./samples { Object, Sample, Samples, grasp_at, grasps_of }
 
 // Whether no two live claims conflict, and just their untried rivals are voided.
@@ -83,13 +83,12 @@ test "an arm picks a rival that the other's failed pick revives" {
 }
 
 test "a replay ends as the model does, for some order of the arms' steps" (samples: Samples) {
-  expect possible_outcomes(samples).has(replay(grasps_of(samples)))
+  expect can_end_with(samples, replay(grasps_of(samples)))
 }
 
 test "a crowded bin ends as the model does, in whatever order the arms run" {
-  samples = copy chain()[2..7]  // The model is slow, and this leaves time for many orders.
-  outcomes = simulate(only: [], () => replay(grasps_of(samples)))
-  expect possible_outcomes(samples).has(outcomes)
+  outcomes = simulate(only: [], () => replay(grasps_of(chain())))
+  expect can_end_with(chain(), outcomes)
 }
 
 test "an arm goes without a pick only if each grasp it reaches fails or is taken" (
