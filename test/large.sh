@@ -1,0 +1,37 @@
+#!/bin/sh
+# Replays a long recording and some crowded frames through the built program, $PROGRAM.
+set -eu
+
+# Prints FRAMES frames of GRASPS grasps, each on its own object. The jaws are 10 mm wide and STEP mm
+# apart. The scores fall along the row, and every pick fails but those of the last two grasps.
+recording() {
+  awk -v frames="$1" -v grasps="$2" -v step="$3" 'BEGIN {
+    for (frame = 0; frame < frames; frame++) {
+      printf "{\"grasps\":["
+      for (i = 0; i < grasps; i++) {
+        printf "%s{\"object\":\"part%d\",\"score\":%d,", (i ? "," : ""), i, grasps - i
+        printf "\"pick_fails\":%s,", (i < grasps - 2 ? "true" : "false")
+        printf "\"footprint\":{\"x\":{\"from\":%d,\"to\":%d},", i * step, i * step + 10
+        printf "\"y\":{\"from\":0,\"to\":10}}}"
+      }
+      print "]}"
+    }
+  }'
+}
+
+expect_lines() {
+  count=$(grep -c -- "$2" out) || true
+  [ "$count" = "$1" ] || { echo "expected $1 lines with '$2', but got $count"; exit 1; }
+}
+
+# A long recording, in which the jaws only touch.
+recording 20000 10 10 | "$PROGRAM" > out
+expect_lines 1 '^total for 20,000 frames$'
+expect_lines 160000 'failed with'
+expect_lines 40000 'picked with'
+
+# The slowest kind of frame: every grasp is a rival of every other, and nearly all of them fail.
+recording 1 3000 0 | "$PROGRAM" > out
+expect_lines 2998 'failed with'
+expect_lines 1 'picked with grasp 2999 '
+expect_lines 1 'picked nothing'
