@@ -1,4 +1,6 @@
 // The claims on one frame's grasps. A grasp is named by its index in the frame.
+must not panic
+
 import ./grasp { Arm, Grasp, are_rivals }
 
 pub type Status =
@@ -10,13 +12,21 @@ pub type Status =
 
 // The arm that has a live claim on the grasp.
 pub fn Status.holder(self) -> Arm? {
+  claim every arm: Arm {
+    (result == arm) == (self == :picking(arm) or self == :picked(arm))
+  }
+
   match self {
     :picking(arm) | :picked(arm) => arm
     :open | :voided | :failed => none
   }
 }
 
-pub fn Status.is_live(self) -> Bool { @holder() is not none }
+pub fn Status.is_live(self) -> Bool {
+  claim result == (self is :picking(_) | :picked(_))
+
+  @holder() is not none
+}
 
 pub spec fn has_live_rival(grasps: [Grasp], statuses: [Status], index: Int) -> Bool {
   any rival in 0..statuses.size {

@@ -69,6 +69,8 @@ fn candidates_for(board: Board, arm: Arm) -> List<Size> {
 pub fn choose(board: Board, arm: Arm) -> Choice {
   require every status in board.statuses { status.holder() != arm }
 
+  claim never panics
+
   // The arm picks whenever it can, and takes the best grasp that's open to it.
   claim if result.move is :pick(chosen) { is_claimable(board, arm, chosen) }
   claim every index in 0..board.grasps.size {
