@@ -22,3 +22,15 @@
 5. An arm claims the best open grasp that it can reach, and never waits while there is one.
 6. Every replay ends, and an arm goes without a pick only if nothing is left for it.
 7. The report tells what happened: each pick, each collision avoided and each grasp lost.
+
+## Other rules that a user would notice
+- Both arms finish a frame before either starts the next. An object's name only matters within its
+  frame.
+- An arm that meets the same claim again, with the same first choice, has avoided one collision.
+- A grasp that the other arm took counts as lost even if that arm's pick then failed.
+- The report numbers frames and grasps from 1. An error gives the line, and a JSON path that counts
+  from 0.
+- Blank lines are skipped, and a frame may have no grasps.
+- A frame is refused for an unknown field, a footprint with no area, a score that isn't finite, or
+  an object's name that's blank or has a control character. Earlier frames are printed, but no
+  totals.
