@@ -60,6 +60,35 @@ test "neither arm waits for the other's pick to claim a grasp of its own" {
   }
 }
 
+// The next three tests run the tasks in their usual order. A simulation may hold one arm up for a
+// whole frame, which would look just like planners that run one after the other.
+test "both arms' picks are under way at once" {
+  grasps = [grasp_at("bolt", 0, 10), grasp_at("nut", 10, 20)]
+  with Bin = SharedBoard { board: Board(grasps) } {
+    _ = plan_both(grasps)
+    expect Bin.end_pick.calls.size == 2
+    expect before Bin.end_pick(_, _) { Bin.claim_grasp.calls.size == 2 }
+  }
+}
+
+test "an arm meets the other's claim while that pick is under way" {
+  outcomes = replay([
+    grasp_at("bolt", 0, 10, reach: [:left], pick_fails: true),
+    grasp_at("nut", 5, 15, reach: [:right], pick_fails: true),
+  ])
+
+  // Both picks fail, so an arm that only looked between picks would find nothing in its way.
+  expect outcomes.map(outcome => outcome.failed) == [[0], [1]]
+  expect outcomes.sum(outcome => outcome.avoided.size) == 1
+}
+
+test "after a failed pick, the arm that was waiting gets the next go" {
+  outcomes = replay(List.filled_by(5, index => grasp_at("rod", 0, 10, pick_fails: index < 4)))
+  first = outcomes.find_where(outcome => outcome.failed.has(0)) else panic("an arm tries the best")
+  expect outcomes[first].failed == [0, 2] and outcomes[first].picked == 4
+  expect outcomes[1 - first].failed == [1, 3] and outcomes[1 - first].picked is none
+}
+
 test "an arm picks a rival that the other's failed pick revives" {
   grasps = [
     grasp_at("bolt", 0, 10, reach: [:left], pick_fails: true),

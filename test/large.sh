@@ -33,5 +33,6 @@ expect_lines 40000 'picked with'
 # The slowest kind of frame: every grasp is a rival of every other, and nearly all of them fail.
 recording 1 3000 0 | "$PROGRAM" > out
 expect_lines 2998 'failed with'
+expect_lines 1499 'left failed with'  # The arms run at once, so they take turns.
 expect_lines 1 'picked with grasp 2999 '
 expect_lines 1 'picked nothing'
