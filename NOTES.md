@@ -10,7 +10,8 @@
 - **May a failed grasp be tried again?** Here neither arm tries it again in that frame.
 - **What counts as a collision avoided, or a grasp lost?** Here an arm avoids a collision when the
   other arm's claim keeps it from its first choice. It loses each grasp that it passes over because
-  of the other arm's claim, and doesn't get to try later.
+  of the other arm's claim, and doesn't get to try later, unless it goes on to pick with a better
+  one.
 
 ## Rules that must always hold
 1. The arms never hold claims on the same object, or on footprints that overlap.

@@ -32,7 +32,7 @@ spec fn is_claimable(board: Board, arm: Arm, index: Int) -> Bool {
   is_candidate(board, arm, index) and board.statuses[index] is :open
 }
 
-fn outranks(grasps: [Grasp], a: Size, b: Size) -> Bool {
+pub fn outranks(grasps: [Grasp], a: Size, b: Size) -> Bool {
   grasps[a].score > grasps[b].score or (grasps[a].score == grasps[b].score and a < b)
 }
 

@@ -57,6 +57,9 @@ fn Run.step(edit self, arm: Arm) {
       @model.release(arm)
     } else {
       outcome.picked = held
+      ranking = Model { samples: @model.samples }.wishes(arm)
+      preferred = ranking.first_items(ranking.find(held) else panic("the arm can reach its pick"))
+      outcome.lost.retain(lost => preferred.has(lost))
       @is_done[Int(arm)] = true
     }
 

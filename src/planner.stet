@@ -2,7 +2,7 @@
 import tasks
 import ./bin { Bin, SharedBoard }
 import ./board { Board }
-import ./choice { Choice, Collision }
+import ./choice { Choice, Collision, outranks }
 import ./grasp { Arm, Grasp }
 
 // What happened to one arm in one frame.
@@ -11,7 +11,7 @@ pub data Outcome {
   failed: List<Size> = [],  // in the order that it tried them
   picked: Size? = none,
   avoided: List<Collision> = [],
-  lost: Set<Size> = Set(),  // the grasps that it passed over, and didn't get to try later
+  lost: Set<Size> = Set(),  // what it passed over and never tried, if better than its pick
 }
 
 fn Outcome.note(edit self, chosen: Choice) {
@@ -20,6 +20,12 @@ fn Outcome.note(edit self, chosen: Choice) {
 
   // An arm that chooses again may meet the same claim again, which isn't a new collision.
   if chosen.avoided is some(collision) { @avoided.push_unique(collision) }
+}
+
+// An arm that waits passes over all its grasps, but loses none that's worse than what it then gets.
+fn Outcome.note_pick(edit self, grasps: [Grasp], picked: Size) {
+  @picked = picked
+  @lost.retain(index => outranks(grasps, index, picked))
 }
 
 // Stands for the time that an arm spends moving, in which the other arm carries on.
@@ -40,7 +46,10 @@ fn plan(arm: Arm, grasps: [Grasp]) -> Outcome {
         move_arm()
         succeeded = not grasps[index].pick_fails
         bin.end_pick(arm, succeeded)
-        if succeeded { return Outcome { ..outcome, picked: index } }
+        if succeeded {
+          outcome.note_pick(grasps, index)
+          return outcome
+        }
 
         outcome.failed.push(index)
         move_arm()  // It backs out, so an arm that was waiting has a chance at what's revived.

@@ -111,6 +111,16 @@ test "an arm picks a rival that the other's failed pick revives" {
   }
 }
 
+test "an arm that waits and then gets its best grasp hasn't lost the worse ones" {
+  [left, right] = replay([
+    grasp_at("bolt", 0, 10, score: 0.9, reach: [:left], pick_fails: true),
+    grasp_at("nut", 0, 10, score: 0.8, reach: [:right]),
+    grasp_at("pin", 0, 10, score: 0.1, reach: [:right]),
+  ]) else panic("each arm has an outcome")
+  expect left == Outcome { arm: :left, failed: [0] }
+  expect right == Outcome { arm: :right, picked: 1, avoided: [Collision { wanted: 1, held: 0 }] }
+}
+
 test "a replay ends as the model does, for some order of the arms' steps" (samples: Samples) {
   expect can_end_with(samples, replay(grasps_of(samples)))
 }
