@@ -17,7 +17,7 @@ pub data Choice {
 }
 
 // Of two grasps with the same score, the one that's listed first is better.
-spec fn is_better(grasps: [Grasp], a: Int, b: Int) -> Bool {
+pub spec fn is_better(grasps: [Grasp], a: Int, b: Int) -> Bool {
   grasps[a].score > grasps[b].score or (grasps[a].score == grasps[b].score and a < b)
 }
 

@@ -2,7 +2,7 @@
 import tasks
 import ./bin { Bin, SharedBoard }
 import ./board { Board }
-import ./choice { Choice, Collision, outranks }
+import ./choice { Choice, Collision, is_better, outranks }
 import ./grasp { Arm, Grasp }
 
 // What happened to one arm in one frame.
@@ -15,6 +15,19 @@ pub data Outcome {
 }
 
 fn Outcome.note(edit self, chosen: Choice) {
+  claim @arm == old @arm and @failed == old @failed and @picked == old @picked
+  claim every index: Size {
+    @lost.has(index)
+      == (((old @lost).has(index) or chosen.passed_over.has(index)) and chosen.move != :pick(index))
+  }
+
+  claim @avoided
+    == if chosen.avoided is some(collision) and not (old @avoided).has(collision) {
+      old @avoided + [collision]
+    } else {
+      old @avoided
+    }
+
   @lost.extend(chosen.passed_over)
   if chosen.move is :pick(index) { @lost.swap_remove(index) }
 
@@ -24,6 +37,12 @@ fn Outcome.note(edit self, chosen: Choice) {
 
 // An arm that waits passes over all its grasps, but loses none that's worse than what it then gets.
 fn Outcome.note_pick(edit self, grasps: [Grasp], picked: Size) {
+  claim @arm == old @arm and @failed == old @failed and @avoided == old @avoided
+  claim @picked == picked
+  claim every index: Size {
+    @lost.has(index) == ((old @lost).has(index) and is_better(grasps, index, picked))
+  }
+
   @picked = picked
   @lost.retain(index => outranks(grasps, index, picked))
 }
