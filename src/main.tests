@@ -1,7 +1,10 @@
 // These tests run the real main on a simulated machine.
 import server/scenarios { CommandResult, run_command, start_command }
-import ./grasp { Grasp }
-import ./samples { grasp_at }
+import ./choice { Collision }
+import ./grasp { Arm, Grasp }
+import ./model { can_end_with }
+import ./planner { Outcome }
+import ./samples { Sample, Samples, chain, grasp_at, grasps_of }
 
 fn frame(grasps: [Grasp]) -> Text { `{"grasps":` + json.encode(copy grasps) + "}\n" }
 
@@ -65,6 +68,63 @@ test "when both arms want one object, either gets it and the other reports that"
       """)
     expect stdout.contains("{loser}: 0 picks, 0 failed picks, 1 collision avoided, 2 grasps lost\n")
   })
+}
+
+// The indexes of the grasps that a line of the report names.
+fn grasps_named(line: Str) -> List<Size> {
+  line.words().filter_map(word => Size.of((try word.to_int()) - 1))
+}
+
+// Reads the lines that were printed for one frame back into an outcome for each arm.
+fn read_outcomes(text: Str) -> List<Outcome> {
+  var outcomes = Arm.all.map(arm => Outcome { arm }), arm = Arm.left
+  for line in text.lines()[1..] {
+    words = line.words().list()
+    named = grasps_named(line)
+    arm = Arm.from_name(words[0]) else arm
+    edit outcome = outcomes[Int(arm)]
+    match words {
+      [_, "failed", "with", ..] => outcome.failed.push(named[0])
+      [_, "picked", "with", ..] => outcome.picked = named[0]
+      [_, "picked", "nothing"] => {}
+      ["avoided", ..] => outcome.avoided.push(Collision { wanted: named[0], held: named[1] })
+      ["lost", ..] => outcome.lost.extend(named)
+      else => panic("a line that isn't part of a frame: {line}")
+    }
+  }
+
+  outcomes
+}
+
+// Checks that each printed frame is one that the model allows, and that the totals are theirs.
+fn expect_true_report(frames: [List<Sample>]) {
+  stdout = run_command("", input: frames.map(samples => frame(grasps_of(samples))).join("")).stdout
+  (body, summary) = stdout.cut_text("total for ")
+  printed = body.split_text("frame ").list()[1..].map(read_outcomes)
+  expect printed.size == frames.size
+  for index, samples in frames { expect can_end_with(samples, printed[index]) }
+
+  totals = (summary else "").lines()[1..]
+  for arm in Arm.all {
+    own = printed.map(outcomes => outcomes[Int(arm)])
+    expect totals[Int(arm)].words().filter_map(word => word.to_int()) == [
+      own.count(outcome => outcome.picked is not none),
+      own.sum(outcome => outcome.failed.size),
+      own.sum(outcome => outcome.avoided.size),
+      own.sum(outcome => outcome.lost.size),
+    ]
+  }
+}
+
+type Frames = List<Samples> where it.size <= 3
+
+test "the printed frames agree with the model, and the totals with them" (frames: Frames)
+    with scenarios {
+  with_tool(() => expect_true_report(frames))
+}
+
+test "so does the report of some crowded frames" with scenarios {
+  with_tool(() => expect_true_report([chain(), chain()[..6], chain()[2..]]))
 }
 
 test "an empty recording has totals of zero" with scenarios {

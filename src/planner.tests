@@ -1,6 +1,6 @@
 import sim
 import ./model { can_end_with, clash }
-import ./samples { Object, Sample, Samples, grasp_at, grasps_of }
+import ./samples { Sample, Samples, chain, grasp_at, grasps_of }
 
 // Whether no two live claims conflict, and just their untried rivals are voided.
 fn keeps_the_rules(samples: [Sample], statuses: [board.Status]) -> Bool {
@@ -23,20 +23,6 @@ test "at every step of a replay, no two live claims conflict" (samples: Samples)
   with Bin = SharedBoard { board: Board(grasps) } {
     _ = always(() => keeps_the_rules(samples, Bin.board.statuses), () => plan_both(grasps))
   }
-}
-
-// Two rows of grasps, each of which overlaps its neighbors. The best five fail.
-fn chain() -> List<Sample> {
-  List.filled_by(8, index => Sample {
-    object: Object.all[index % 4],
-    x: index / 2,
-    y: index % 2,
-    width: 2,
-    depth: 1,
-    score: 0,
-    reach: :both,
-    pick_fails: index < 5,
-  })
 }
 
 test "no two live claims conflict in a crowded bin, in whatever order the arms run" {

@@ -55,3 +55,17 @@ pub fn grasps_of(samples: [Sample]) -> List<Grasp> {
     pick_fails: sample.pick_fails,
   })
 }
+
+// Two rows of grasps, each of which overlaps its neighbors. The best five fail.
+pub fn chain() -> List<Sample> {
+  List.filled_by(8, index => Sample {
+    object: Object.all[index % 4],
+    x: index / 2,
+    y: index % 2,
+    width: 2,
+    depth: 1,
+    score: 0,
+    reach: :both,
+    pick_fails: index < 5,
+  })
+}
