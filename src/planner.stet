@@ -47,6 +47,44 @@ fn Outcome.note_pick(edit self, grasps: [Grasp], picked: Size) {
   @lost.retain(index => outranks(grasps, index, picked))
 }
 
+pub type Phase =
+  | free           // it holds no claim, and chooses next
+  | waiting        // it chooses again once the other arm's pick has ended
+  | picking(Size)  // it holds this grasp, and ends the pick next
+  | done
+
+pub type Planner { pub readonly phase: Phase, pub readonly outcome: Outcome }
+
+pub fn Planner.new(arm: Arm) -> Planner { Planner { phase: :free, outcome: Outcome { arm } } }
+
+// Does all that the arm does between two pauses, and returns its new phase. This never waits, so a
+// replay is just the two planners' steps in some order.
+pub fn Planner.step(edit self, grasps: [Grasp]) -> Phase uses Bin {
+  require @phase is not :done
+
+  claim result == @phase
+
+  if @phase is :picking(index) { @end_pick(grasps, index) } else { @claim_best() }
+  @phase
+}
+
+fn Planner.claim_best(edit self) {
+  chosen = bin.claim_best(@outcome.arm)
+  @outcome.note(chosen)
+  @phase = match chosen.move {
+    :pick(index) => :picking(index)
+    :wait => :waiting
+    :stop => :done
+  }
+}
+
+fn Planner.end_pick(edit self, grasps: [Grasp], index: Size) {
+  succeeded = not grasps[index].pick_fails
+  bin.end_pick(@outcome.arm, succeeded)
+  if succeeded { @outcome.note_pick(grasps, index) } else { @outcome.failed.push(index) }
+  @phase = if succeeded { :done } else { :free }
+}
+
 // Stands for the time that an arm spends moving, in which the other arm carries on.
 fn move_arm() {
   if tasks.sleep(0s) is not :woke { panic("nothing cancels a planner") }
@@ -54,25 +92,29 @@ fn move_arm() {
 
 // Tries the arm's best grasps in turn, until a pick succeeds or nothing is left for it.
 fn plan(arm: Arm, grasps: [Grasp]) -> Outcome {
-  var outcome = Outcome { arm }
-  loop {
-    chosen = bin.claim_best(arm)
-    outcome.note(chosen)
-    match chosen.move {
-      :stop => return outcome
-      :wait => bin.wait_for_revival(arm)
-      :pick(index) => {
-        move_arm()
-        succeeded = not grasps[index].pick_fails
-        bin.end_pick(arm, succeeded)
-        if succeeded {
-          outcome.note_pick(grasps, index)
-          return outcome
-        }
+  // It takes steps until it's done, and touches the board in no other way.
+  claim last Planner.step(planner, _) returned :done and identical(result, planner.outcome)
+  claim never uses Bin except [Planner.step, bin.wait_for_revival]
 
-        outcome.failed.push(index)
-        move_arm()  // It backs out, so an arm that was waiting has a chance at what's revived.
-      }
+  // The other arm can act while a pick is under way, and again after one has failed.
+  claim before Planner.step(_, _) {
+    after Planner.step(_, _) returned :picking(_) | :free { move_arm called }
+  }
+
+  // It waits when it has nothing to claim, and at no other time.
+  claim before Planner.step(_, _) {
+    after Planner.step(_, _) returned :waiting { bin.wait_for_revival(arm) returned _ }
+  }
+
+  claim before bin.wait_for_revival(_) { last Planner.step returned :waiting }
+
+  var planner = Planner(arm)
+  loop {
+    match planner.step(grasps) {
+      :picking(_) => move_arm()
+      :free => move_arm()  // It backs out, so an arm that was waiting has a go at what's revived.
+      :waiting => bin.wait_for_revival(arm)
+      :done => return planner.outcome
     }
   }
 }
