@@ -21,8 +21,20 @@ pub SharedBoard is Bin {
 
   fn end_pick(edit self, arm: Arm, succeeded: Bool) -> Bool {
     pick_ended.wake_all()
-    if succeeded { @board.confirm(arm) } else { @board.release(arm) }
+    @board.end_pick(arm, succeeded)
   }
+}
+
+// A proof can't follow shared state, so interleaving.stet takes the planners' steps on this. Both
+// providers must do nothing to the board but pass each call on.
+pub type UnsharedBoard { pub board: Board }
+
+pub UnsharedBoard is Bin {
+  fn choose(self, arm: Arm) -> Choice { choice.choose(@board, arm) }
+
+  fn claim_grasp(edit self, arm: Arm, index: Size) -> Bool { @board.claim_grasp(arm, index) }
+
+  fn end_pick(edit self, arm: Arm, succeeded: Bool) -> Bool { @board.end_pick(arm, succeeded) }
 }
 
 // Finds the arm's best open grasp, claims it and voids its rivals. That's one step, so the other

@@ -145,3 +145,7 @@ pub fn Board.release(edit self, arm: Arm) -> Bool {
 
   true
 }
+
+pub fn Board.end_pick(edit self, arm: Arm, succeeded: Bool) -> Bool {
+  if succeeded { @confirm(arm) } else { @release(arm) }
+}

@@ -91,6 +91,7 @@ pub fn choose(board: Board, arm: Arm) -> Choice {
   }
 
   // It passes over just the candidates that are better than what it gets.
+  claim every index in result.passed_over { index < board.grasps.size }
   claim every index in 0..board.grasps.size {
     result.passed_over.has(index)
       == (is_candidate(board, arm, index)

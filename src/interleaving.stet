@@ -1,0 +1,96 @@
+// What holds of a replay in whatever order the arms take their steps. Tasks only switch between
+// steps, so each real replay is one of these. The command doesn't run this module.
+import cost
+import ./bin { Bin, UnsharedBoard }
+import ./board { Board, Status }
+import ./choice
+import ./grasp { Arm, Grasp }
+import ./planner { Outcome, Phase, Planner }
+
+// Whether the board shows just the claim that the planner thinks it holds.
+spec fn agrees(board: Board, arm: Arm, planner: Planner) -> Bool {
+  planner.outcome.arm == arm
+    and (if planner.phase is :picking(index) { index < board.grasps.size } else { true })
+    and (if planner.outcome.picked is some(index) {
+      index < board.grasps.size and planner.phase is :done
+    } else {
+      true
+    })
+    and (every index in planner.outcome.lost { index < board.grasps.size })
+    and every index in 0..board.grasps.size {
+      (board.statuses[index] == :picking(arm)) == (planner.phase == :picking(index))
+        and (board.statuses[index] == :picked(arm)) == (planner.outcome.picked == index)
+    }
+}
+
+spec fn steps_in(phase: Phase) -> Int {
+  match phase {
+    :free => 3
+    :waiting => 2
+    :picking(_) => 1
+    :done => 0
+  }
+}
+
+// No more steps than this can follow. A failed pick starts an arm over, but uses up a grasp.
+spec fn steps_left(board: Board, one: Planner, other: Planner) -> Int {
+  3 * board.statuses.count(status => status is not :failed)
+    + steps_in(one.phase)
+    + steps_in(other.phase)
+}
+
+// An arm that's waiting stays in `bin.wait_for_revival` until it would choose something else.
+fn can_step(board: Board, planner: Planner) -> Bool {
+  match planner.phase {
+    :free | :picking(_) => true
+    :waiting => choice.choose(board, planner.outcome.arm).move is not :wait
+    :done => false
+  }
+}
+
+fn take_step(edit bin: UnsharedBoard, edit planner: Planner, other: Planner, grasps: [Grasp]) {
+  spec arm = old planner.outcome.arm
+  proved require identical(bin.board.grasps, grasps)
+  proved require agrees(bin.board, arm, planner) and agrees(bin.board, arm.other(), other)
+  proved require can_step(bin.board, planner)
+
+  claim never panics
+  claim identical(bin.board.grasps, grasps)
+  claim agrees(bin.board, arm, planner) and agrees(bin.board, arm.other(), other)
+  claim steps_left(bin.board, planner, other) < steps_left(old bin.board, old planner, other)
+
+  _ = with Bin = edit bin { planner.step(grasps) }
+}
+
+pub data Ending { left: Outcome, right: Outcome, steps: Int }
+
+// Replays a frame. Whenever both arms can take a step, the next arm in `order` takes it, or left
+// once that runs out.
+pub fn replay_in_order(grasps: [Grasp], order: [Arm]) -> Ending {
+  claim never panics
+  claim terminates
+  claim cost.wait_time() <= 0s
+  claim result.steps <= 3 * grasps.size + 6
+
+  var bin = UnsharedBoard { board: Board(grasps) }
+  var left = Planner(:left), right = Planner(:right), steps = 0
+  while left.phase is not :done or right.phase is not :done {
+    invariant identical(bin.board.grasps, grasps)
+    invariant agrees(bin.board, :left, left) and agrees(bin.board, :right, right)
+    invariant steps >= 0 and steps + steps_left(bin.board, left, right) <= 3 * grasps.size + 6
+    decreases steps_left(bin.board, left, right)
+
+    if can_step(bin.board, right)
+        and (order.get(steps) == :right or not can_step(bin.board, left)) {
+      take_step(edit bin, edit right, left, grasps)
+    } else if can_step(bin.board, left) {
+      take_step(edit bin, edit left, right, grasps)
+    } else {
+      panic("an arm never waits for one that's waiting or done")
+    }
+
+    steps += 1
+  }
+
+  Ending { left: left.outcome, right: right.outcome, steps }
+}
