@@ -1,10 +1,11 @@
 // What holds of a replay in whatever order the arms take their steps. Tasks only switch between
 // steps, so each real replay is one of these. The command doesn't run this module.
 import cost
+import ./account { has_failed, has_true_picks, picks_if_it_can }
 import ./bin { Bin, UnsharedBoard }
 import ./board { Board, Status }
 import ./choice
-import ./grasp { Arm, Grasp }
+import ./grasp { Arm, Grasp, are_rivals }
 import ./planner { Outcome, Phase, Planner }
 
 // Whether the board shows just the claim that the planner thinks it holds.
@@ -21,6 +22,16 @@ spec fn agrees(board: Board, arm: Arm, planner: Planner) -> Bool {
       (board.statuses[index] == :picking(arm)) == (planner.phase == :picking(index))
         and (board.statuses[index] == :picked(arm)) == (planner.outcome.picked == index)
     }
+}
+
+// Whether what the planner has noted about its picks is true so far.
+spec fn notes_picks(board: Board, planner: Planner, other: Planner) -> Bool {
+  has_true_picks(board.grasps, planner.outcome, other.outcome)
+    and (every index in 0..board.grasps.size {
+      (board.statuses[index] is :failed) == has_failed(planner.outcome, other.outcome, index)
+    })
+    and (planner.phase is not :done
+      or picks_if_it_can(board.grasps, planner.outcome, other.outcome))
 }
 
 spec fn steps_in(phase: Phase) -> Int {
@@ -52,11 +63,14 @@ fn take_step(edit bin: UnsharedBoard, edit planner: Planner, other: Planner, gra
   spec arm = old planner.outcome.arm
   proved require identical(bin.board.grasps, grasps)
   proved require agrees(bin.board, arm, planner) and agrees(bin.board, arm.other(), other)
+  proved require notes_picks(bin.board, planner, other) and notes_picks(bin.board, other, planner)
   proved require can_step(bin.board, planner)
 
   claim never panics
   claim identical(bin.board.grasps, grasps)
   claim agrees(bin.board, arm, planner) and agrees(bin.board, arm.other(), other)
+  claim notes_picks(bin.board, planner, other)
+  claim notes_picks(bin.board, other, planner)
   claim steps_left(bin.board, planner, other) < steps_left(old bin.board, old planner, other)
 
   _ = with Bin = edit bin { planner.step(grasps) }
@@ -72,11 +86,22 @@ pub fn replay_in_order(grasps: [Grasp], order: [Arm]) -> Ending {
   claim cost.wait_time() <= 0s
   claim result.steps <= 3 * grasps.size + 6
 
+  claim result.left.arm == :left and result.right.arm == :right
+  claim if result.left.picked is some(a) and result.right.picked is some(b) {
+    not are_rivals(grasps[a], grasps[b])
+  }
+
+  claim has_true_picks(grasps, result.left, result.right)
+  claim has_true_picks(grasps, result.right, result.left)
+  claim picks_if_it_can(grasps, result.left, result.right)
+  claim picks_if_it_can(grasps, result.right, result.left)
+
   var bin = UnsharedBoard { board: Board(grasps) }
   var left = Planner(:left), right = Planner(:right), steps = 0
   while left.phase is not :done or right.phase is not :done {
     invariant identical(bin.board.grasps, grasps)
     invariant agrees(bin.board, :left, left) and agrees(bin.board, :right, right)
+    invariant notes_picks(bin.board, left, right) and notes_picks(bin.board, right, left)
     invariant steps >= 0 and steps + steps_left(bin.board, left, right) <= 3 * grasps.size + 6
     decreases steps_left(bin.board, left, right)
 
