@@ -113,6 +113,13 @@ pub fn choose(board: Board, arm: Arm) -> Choice {
       }
   }
 
+  // That one claim is in the way of them all.
+  claim if result.avoided is some(collision) {
+    every index in result.passed_over {
+      are_rivals(board.grasps[collision.held], board.grasps[index])
+    }
+  }
+
   candidates = candidates_for(board, arm)
   best = best_of(board.grasps, candidates.filter(index => board.statuses[index] is :open))
   passed_over = candidates.filter(index => if best is some(chosen) {

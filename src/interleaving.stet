@@ -1,7 +1,10 @@
 // What holds of a replay in whatever order the arms take their steps. Tasks only switch between
 // steps, so each real replay is one of these. The command doesn't run this module.
 import cost
-import ./account { has_failed, has_true_picks, picks_if_it_can }
+import ./account {
+  has_every_loss, has_failed, has_true_collisions, has_true_losses, has_true_picks, picks_if_it_can,
+  was_blocked,
+}
 import ./bin { Bin, UnsharedBoard }
 import ./board { Board, Status }
 import ./choice
@@ -17,7 +20,6 @@ spec fn agrees(board: Board, arm: Arm, planner: Planner) -> Bool {
     } else {
       true
     })
-    and (every index in planner.outcome.lost { index < board.grasps.size })
     and every index in 0..board.grasps.size {
       (board.statuses[index] == :picking(arm)) == (planner.phase == :picking(index))
         and (board.statuses[index] == :picked(arm)) == (planner.outcome.picked == index)
@@ -32,6 +34,20 @@ spec fn notes_picks(board: Board, planner: Planner, other: Planner) -> Bool {
     })
     and (planner.phase is not :done
       or picks_if_it_can(board.grasps, planner.outcome, other.outcome))
+}
+
+// The same, for the collisions that it has avoided and the grasps that it has lost.
+spec fn notes_losses(grasps: [Grasp], planner: Planner, other: Planner) -> Bool {
+  own = planner.outcome
+  under_way: Size? = if other.phase is :picking(index) { index } else { none }
+  has_true_collisions(grasps, own, other.outcome, under_way)
+    and has_true_losses(grasps, own)
+    and match planner.phase {
+      :picking(index) =>
+        has_every_loss(grasps, own, other.outcome, index) and not own.lost.has(index)
+      :done => has_every_loss(grasps, own, other.outcome, own.picked)
+      :free | :waiting => true
+    }
 }
 
 spec fn steps_in(phase: Phase) -> Int {
@@ -64,6 +80,7 @@ fn take_step(edit bin: UnsharedBoard, edit planner: Planner, other: Planner, gra
   proved require identical(bin.board.grasps, grasps)
   proved require agrees(bin.board, arm, planner) and agrees(bin.board, arm.other(), other)
   proved require notes_picks(bin.board, planner, other) and notes_picks(bin.board, other, planner)
+  proved require notes_losses(grasps, planner, other) and notes_losses(grasps, other, planner)
   proved require can_step(bin.board, planner)
 
   claim never panics
@@ -71,9 +88,19 @@ fn take_step(edit bin: UnsharedBoard, edit planner: Planner, other: Planner, gra
   claim agrees(bin.board, arm, planner) and agrees(bin.board, arm.other(), other)
   claim notes_picks(bin.board, planner, other)
   claim notes_picks(bin.board, other, planner)
+  claim notes_losses(grasps, planner, other)
+  claim notes_losses(grasps, other, planner)
   claim steps_left(bin.board, planner, other) < steps_left(old bin.board, old planner, other)
 
+  spec before = planner.outcome
   _ = with Bin = edit bin { planner.step(grasps) }
+  prove every collision in before.avoided { planner.outcome.avoided.has(collision) }
+  prove every index in before.lost { was_blocked(grasps, planner.outcome, index) }
+  prove every index in planner.outcome.lost {
+    before.lost.has(index) or was_blocked(grasps, planner.outcome, index)
+  }
+
+  prove has_true_losses(grasps, planner.outcome)
 }
 
 pub data Ending { left: Outcome, right: Outcome, steps: Int }
@@ -95,6 +122,11 @@ pub fn replay_in_order(grasps: [Grasp], order: [Arm]) -> Ending {
   claim has_true_picks(grasps, result.right, result.left)
   claim picks_if_it_can(grasps, result.left, result.right)
   claim picks_if_it_can(grasps, result.right, result.left)
+  claim has_true_collisions(grasps, result.left, result.right, under_way: none)
+  claim has_true_collisions(grasps, result.right, result.left, under_way: none)
+  claim has_true_losses(grasps, result.left) and has_true_losses(grasps, result.right)
+  claim has_every_loss(grasps, result.left, result.right, result.left.picked)
+  claim has_every_loss(grasps, result.right, result.left, result.right.picked)
 
   var bin = UnsharedBoard { board: Board(grasps) }
   var left = Planner(:left), right = Planner(:right), steps = 0
@@ -102,6 +134,7 @@ pub fn replay_in_order(grasps: [Grasp], order: [Arm]) -> Ending {
     invariant identical(bin.board.grasps, grasps)
     invariant agrees(bin.board, :left, left) and agrees(bin.board, :right, right)
     invariant notes_picks(bin.board, left, right) and notes_picks(bin.board, right, left)
+    invariant notes_losses(grasps, left, right) and notes_losses(grasps, right, left)
     invariant steps >= 0 and steps + steps_left(bin.board, left, right) <= 3 * grasps.size + 6
     decreases steps_left(bin.board, left, right)
 

@@ -64,6 +64,13 @@ pub fn Planner.step(edit self, grasps: [Grasp]) -> Phase uses Bin {
 
   claim result == @phase
 
+  // No collision that it meets goes unnoted, and none that it has noted is dropped.
+  claim every bin.claim_best(_) returned chosen {
+    if chosen.avoided is some(collision) { @outcome.avoided.has(collision) }
+  }
+
+  claim (old @outcome.avoided).is_prefix_of(@outcome.avoided)
+
   if @phase is :picking(index) { @end_pick(grasps, index) } else { @claim_best() }
   @phase
 }
