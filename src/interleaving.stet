@@ -108,9 +108,10 @@ pub data Ending { left: Outcome, right: Outcome, steps: Int }
 // Replays a frame. Whenever both arms can take a step, the next arm in `order` takes it, or left
 // once that runs out.
 pub fn replay_in_order(grasps: [Grasp], order: [Arm]) -> Ending {
+  // It ends with both arms done, and never reaches a point where neither can take a step.
   claim never panics
   claim terminates
-  claim cost.wait_time() <= 0s
+  claim cost.wait_time() <= 0s  // `terminates` needs this of code that has an `atomic` block.
   claim result.steps <= 3 * grasps.size + 6
 
   claim result.left.arm == :left and result.right.arm == :right
@@ -118,6 +119,7 @@ pub fn replay_in_order(grasps: [Grasp], order: [Arm]) -> Ending {
     not are_rivals(grasps[a], grasps[b])
   }
 
+  // Each arm's outcome tells what happened to it.
   claim has_true_picks(grasps, result.left, result.right)
   claim has_true_picks(grasps, result.right, result.left)
   claim picks_if_it_can(grasps, result.left, result.right)
@@ -131,10 +133,12 @@ pub fn replay_in_order(grasps: [Grasp], order: [Arm]) -> Ending {
   var bin = UnsharedBoard { board: Board(grasps) }
   var left = Planner(:left), right = Planner(:right), steps = 0
   while left.phase is not :done or right.phase is not :done {
-    invariant identical(bin.board.grasps, grasps)
     invariant agrees(bin.board, :left, left) and agrees(bin.board, :right, right)
+
+    // Once both arms are done, these give the claims about their outcomes.
     invariant notes_picks(bin.board, left, right) and notes_picks(bin.board, right, left)
     invariant notes_losses(grasps, left, right) and notes_losses(grasps, right, left)
+
     invariant steps >= 0 and steps + steps_left(bin.board, left, right) <= 3 * grasps.size + 6
     decreases steps_left(bin.board, left, right)
 
