@@ -9,6 +9,8 @@ pub table Arm.other(self) -> Arm {
   :right => :left
 }
 
+claim every arm: Arm { arm.other() != arm }
+
 // Higher is better.
 pub type Score = F64 where not it.is_nan()
 
