@@ -23,12 +23,14 @@
 5. An arm claims the best open grasp that it can reach, and never waits while there is one.
 6. Every replay ends, and an arm goes without a pick only if nothing is left for it.
 7. The report tells what happened: each pick, each collision avoided and each grasp lost.
+8. The planners run at once: either arm can act while the other's pick is under way.
 
 ## Other rules that a user would notice
 - Both arms finish a frame before either starts the next. An object's name only matters within its
   frame.
+- After a failed pick an arm backs out, so an arm that was waiting usually gets the next go.
 - An arm that meets the same claim again, with the same first choice, has avoided one collision.
-- A grasp that the other arm took counts as lost even if that arm's pick then failed.
+- A grasp that the other arm took can count as lost even if that arm's pick then failed.
 - The report numbers frames and grasps from 1. An error gives the line, and a JSON path that counts
   from 0.
 - Blank lines are skipped, and a frame may have no grasps.

@@ -57,14 +57,43 @@ Each line is one frame, `{"grasps":[…]}`, and each grasp in it looks like this
 - Each choice names just the better grasps that the arm had to pass over, and a collision that it
   names is a real conflict with the other arm's claim.
 
+These hold for any frame, in whatever order the arms take their steps. A step is a choice with its
+claim, or the end of a pick.
+
+- The replay ends, within 3 steps for each grasp and 6 more. The arms never both wait, an arm never
+  waits for one that has finished, and no step panics.
+- The arms' picks don't conflict. Each pick and failed pick is within the arm's reach and ends as
+  the recording says, and no grasp fails twice.
+- An arm goes without a pick only if each grasp that it can reach has failed or conflicts with the
+  other arm's pick.
+- Each collision that an arm's choices name is kept, once. Each one that's kept is between a grasp
+  that the arm can reach and a rival that the other arm claimed.
+- A grasp only counts as lost if the arm can reach it, never tried it, picked with nothing better,
+  and met the other arm's claim on a rival. Every grasp within its reach that's better than its
+  pick, or every one if it has no pick, has either failed or counts as lost.
+
+That proof (src/interleaving.stet) runs the planners' real steps one at a time, on a board that
+isn't shared. It stops short of the tasks that run them in the command. Of those, it's proved that
+a planner takes steps until it's done, pauses during each pick and after each failed one, and waits
+just when its choice was to wait.
+
+Last, each arm's totals start at 0, and a frame adds just that arm's picks, failed picks, collisions
+avoided and grasps lost.
+
 ## What's only tested
 
-- The planners act on those choices, release a failed pick's claim, and always finish. Simulated
-  runs look for conflicting claims at every step, and compare the results with a slow model in which
-  the arms take one step at a time.
-- Reading the recording, adding up the collisions and lost grasps, and printing the report.
+- The planners run at once, and a pause lets the other arm act: both can have a pick under way, and
+  after a failed pick, an arm that was waiting gets the next go. That's tested in the usual order
+  of tasks, and isn't promised in every order.
+- The shared board passes each call on as the unshared one does, and a waiting arm is woken when it
+  has something to claim or never will. So that the command ends rests on these tests as well as the
+  proof. Simulated runs look for conflicting claims at every step, and compare the results with a
+  slow model in which the arms take one step at a time.
+- Reading the recording, replaying each frame once, and the report's text. Tests read the printed
+  frames back, compare them with the model, and add them up to check the printed totals.
 - Size: 200,000 frames of 10 grasps took 2 s. Each attempt looks at the whole frame, so a frame of
   20,000 rivals that nearly all fail took 17 s.
 
-It's checked at run time that an arm holds no claim when it chooses, that its chosen grasp can be
+It's checked at run time that nothing cancels a planner. The command also still checks what the
+proof shows of the steps: that an arm holds no claim when it chooses, that its chosen grasp can be
 claimed, and that it only ends a pick that it began.
