@@ -75,6 +75,7 @@ pub fn Board.held_by(self, arm: Arm) -> Size? {
 pub fn Board.claim_grasp(edit self, arm: Arm, index: Size) -> Bool {
   require index < @grasps.size
 
+  claim terminates
   claim result
     == (old @statuses[index] is :open
       and @grasps[index].reach.has(arm)
@@ -147,5 +148,7 @@ pub fn Board.release(edit self, arm: Arm) -> Bool {
 }
 
 pub fn Board.end_pick(edit self, arm: Arm, succeeded: Bool) -> Bool {
+  claim terminates
+
   if succeeded { @confirm(arm) } else { @release(arm) }
 }

@@ -70,6 +70,7 @@ pub fn choose(board: Board, arm: Arm) -> Choice {
   require every status in board.statuses { status.holder() != arm }
 
   claim never panics
+  claim terminates
 
   // The arm picks whenever it can, and takes the best grasp that's open to it.
   claim if result.move is :pick(chosen) { is_claimable(board, arm, chosen) }

@@ -1,6 +1,5 @@
 // What holds of a replay in whatever order the arms take their steps. Tasks only switch between
 // steps, so each real replay is one of these. The command doesn't run this module.
-import cost
 import ./account {
   has_every_loss, has_failed, has_true_collisions, has_true_losses, has_true_picks, picks_if_it_can,
   was_blocked,
@@ -108,11 +107,10 @@ pub data Ending { left: Outcome, right: Outcome, steps: Int }
 // Replays a frame. Whenever both arms can take a step, the next arm in `order` takes it, or left
 // once that runs out.
 pub fn replay_in_order(grasps: [Grasp], order: [Arm]) -> Ending {
-  // It ends with both arms done, and never reaches a point where neither can take a step.
+  // It never reaches a point where neither arm can take a step, and can't go on taking steps. Code
+  // with an `atomic` block can't claim `terminates`, so what a step computes claims that instead.
   claim never panics
-  claim terminates
-  claim cost.wait_time() <= 0s  // `terminates` needs this of code that has an `atomic` block.
-  claim result.steps <= 3 * grasps.size + 6
+  claim take_step.calls.size <= 3 * grasps.size + 6
 
   claim result.left.arm == :left and result.right.arm == :right
   claim if result.left.picked is some(a) and result.right.picked is some(b) {
@@ -139,7 +137,8 @@ pub fn replay_in_order(grasps: [Grasp], order: [Arm]) -> Ending {
     invariant notes_picks(bin.board, left, right) and notes_picks(bin.board, right, left)
     invariant notes_losses(grasps, left, right) and notes_losses(grasps, right, left)
 
-    invariant steps >= 0 and steps + steps_left(bin.board, left, right) <= 3 * grasps.size + 6
+    invariant steps == take_step.calls.size
+    invariant steps + steps_left(bin.board, left, right) <= 3 * grasps.size + 6
     decreases steps_left(bin.board, left, right)
 
     if can_step(bin.board, right)

@@ -15,6 +15,7 @@ pub data Outcome {
 }
 
 fn Outcome.note(edit self, chosen: Choice) {
+  claim terminates
   claim @arm == old @arm and @failed == old @failed and @picked == old @picked
   claim every index: Size {
     @lost.has(index)
@@ -37,6 +38,7 @@ fn Outcome.note(edit self, chosen: Choice) {
 
 // An arm that waits passes over all its grasps, but loses none that's worse than what it then gets.
 fn Outcome.note_pick(edit self, grasps: [Grasp], picked: Size) {
+  claim terminates
   claim @arm == old @arm and @failed == old @failed and @avoided == old @avoided
   claim @picked == picked
   claim every index: Size {
