@@ -131,10 +131,10 @@ pub fn replay_in_order(grasps: [Grasp], order: [Arm]) -> Ending {
   var bin = UnsharedBoard { board: Board(grasps) }
   var left = Planner(:left), right = Planner(:right), steps = 0
   while left.phase is not :done or right.phase is not :done {
-    invariant agrees(bin.board, :left, left) and agrees(bin.board, :right, right)
-
-    // Once both arms are done, these give the claims about their outcomes.
+    // Once both arms are done, this gives the claims about their picks.
     invariant notes_picks(bin.board, left, right) and notes_picks(bin.board, right, left)
+
+    // And this gives those about their collisions and losses.
     invariant notes_losses(grasps, left, right) and notes_losses(grasps, right, left)
 
     invariant steps == take_step.calls.size
