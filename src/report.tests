@@ -35,6 +35,22 @@ test "a frame lists each arm's picks, collisions avoided and grasps lost" {
     """
 }
 
+test "left's collisions and losses are put down to right" {
+  var report = Report()
+  outcomes = [
+    Outcome { arm: :left, avoided: [Collision { wanted: 1, held: 0 }], lost: Set.of([1]) },
+    Outcome { arm: :right, picked: 0 },
+  ]
+  expect report.add_frame(grasps(), outcomes) == """
+    frame 1
+      left picked nothing
+        avoided a collision: it wanted grasp 2 (nut) while right held grasp 1 (bolt)
+        lost to right: grasp 2 (nut)
+      right picked with grasp 1 (bolt)
+
+    """
+}
+
 test "the summary adds up each arm's frames" {
   var report = Report()
   for _ in 0..3 { _ = report.add_frame(grasps(), contested()) }
