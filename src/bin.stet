@@ -57,6 +57,8 @@ pub fn end_pick(arm: Arm, succeeded: Bool) {
 
 // Waits until the arm has a grasp to claim, or never will.
 pub fn wait_for_revival(arm: Arm) {
+  claim last Bin.choose(arm) returned chosen and chosen.move is not :wait
+
   is_over = pick_ended.wait_until(forever, () => Bin.choose(arm).move is not :wait)
   if not is_over { panic("nothing cancels a planner") }
 }

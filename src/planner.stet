@@ -96,6 +96,8 @@ fn Planner.end_pick(edit self, grasps: [Grasp], index: Size) {
 
 // Stands for the time that an arm spends moving, in which the other arm carries on.
 fn move_arm() {
+  claim tasks.Tasks.sleep returned :woke
+
   if tasks.sleep(0s) is not :woke { panic("nothing cancels a planner") }
 }
 
