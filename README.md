@@ -26,7 +26,8 @@ That prints:
       left: 2 picks, 1 failed pick, 0 collisions avoided, 0 grasps lost
       right: 2 picks, 0 failed picks, 2 collisions avoided, 2 grasps lost
 
-The planners race, so which arm gets a contested grasp may differ between runs.
+The planners race, so the report may differ between runs. It isn't an even race: `left` starts each
+frame first, so it nearly always gets a grasp that both arms want, and `right` loses far more.
 
 It exits with 1 at the first bad frame, with 2 for a wrong argument or a recording that can't be
 read, and with 3 if output was lost.
@@ -39,7 +40,7 @@ Each line is one frame, `{"grasps":[…]}`, and each grasp in it looks like this
 
 | Field | Meaning |
 |-|-|
-| `object` | The object's name |
+| `object` | The object's name, which no other object in the frame has. It's compared exactly, so `bolt` and `Bolt` are two objects |
 | `score` | Higher is better. Of equals, the one that's listed first is better |
 | `footprint` | The open jaws' rectangle, in millimeters with up to three decimal places |
 | `reach` | The arms that can reach it, such as `["left"]`. Both, if it's left out |
@@ -75,7 +76,7 @@ claim, or the end of a pick.
 That proof (src/interleaving.stet) runs the planners' real steps one at a time, on a board that
 isn't shared. It stops short of the tasks that run them in the command. Of those, it's proved that
 a planner takes steps until it's done, pauses during each pick and after each failed one, and waits
-just when its choice was to wait.
+just when its choice was to wait, until that choice changes.
 
 Last, each arm's totals start at 0, and a frame adds just that arm's picks, failed picks, collisions
 avoided and grasps lost.
@@ -91,8 +92,10 @@ avoided and grasps lost.
   slow model in which the arms take one step at a time.
 - Reading the recording, replaying each frame once, and the report's text. Tests read the printed
   frames back, compare them with the model, and add them up to check the printed totals.
-- Size: 200,000 frames of 10 grasps took 2 s. Each attempt looks at the whole frame, so a frame of
-  20,000 rivals that nearly all fail took 17 s.
+- Size: 200,000 frames of 10 grasps took 2 s, and so did one frame of a million with few failed
+  picks. Each attempt looks at the whole frame, so thousands of failed picks in one frame are slow.
+  A frame of rivals that nearly all fail took 1 s with 5,000, 24 s with 20,000 and 4 minutes with
+  60,000.
 
 It's checked at run time that nothing cancels a planner. The command also still checks what the
 proof shows of the steps: that an arm holds no claim when it chooses, that its chosen grasp can be
