@@ -18,16 +18,25 @@ That prints:
         avoided a collision: it wanted grasp 1 (bolt) while left held grasp 1 (bolt)
         lost to left: grasp 1 (bolt), grasp 2 (nut)
     frame 2
+      left picked with grasp 3 (gear)
+        avoided a collision: it wanted grasp 1 (gear) while right held grasp 2 (nut)
+        lost to right: grasp 1 (gear)
+      right picked with grasp 2 (nut)
+    frame 3
       left failed with grasp 1 (gear)
       left picked with grasp 3 (gear)
       right picked with grasp 2 (nut)
         avoided a collision: it wanted grasp 2 (nut) while left held grasp 1 (gear)
-    total for 2 frames
-      left: 2 picks, 1 failed pick, 0 collisions avoided, 0 grasps lost
-      right: 2 picks, 0 failed picks, 2 collisions avoided, 2 grasps lost
+    total for 3 frames
+      left: 3 picks, 1 failed pick, 1 collision avoided, 1 grasp lost
+      right: 3 picks, 0 failed picks, 2 collisions avoided, 2 grasps lost
 
-The planners race, so the report may differ between runs. It isn't an even race: `left` starts each
-frame first, so it nearly always gets a grasp that both arms want, and `right` loses far more.
+The arms take turns to start: `left` starts the odd frames and `right` the even ones, by the frame's
+number in the report. So a frame with no grasps counts, and a blank line doesn't. The arm that
+starts nearly always gets a grasp that both want, so a frame's result can depend on its place in the
+recording: frames 2 and 3 above have the same grasps. The report always lists `left` first.
+
+Starting is only a head start. The planners race, so the report may differ between runs.
 
 It exits with 1 at the first bad frame, with 2 for a wrong argument or a recording that can't be
 read, and with 3 if output was lost.
@@ -86,6 +95,8 @@ avoided and grasps lost.
 - The planners run at once, and a pause lets the other arm act: both can have a pick under way, and
   after a failed pick, an arm that was waiting gets the next go. That's tested in the usual order
   of tasks, and isn't promised in every order.
+- Neither arm is favored: they take turns to start, and in the usual order of tasks an even frame is
+  played as an odd one is, with the arms exchanged.
 - The shared board passes each call on as the unshared one does, and a waiting arm is woken when it
   has something to claim or never will. So that the command ends rests on these tests as well as the
   proof. Simulated runs look for conflicting claims at every step, and compare the results with a

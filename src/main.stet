@@ -32,7 +32,8 @@ fn replay_all(file: cli.File?) {
       fail Failure.bad_frame(line_number, e.public_message())
     }
 
-    print(report.add_frame(grasps, planner.replay(grasps)))
+    starter = planner.starter_of(report.frames + 1)
+    print(report.add_frame(grasps, planner.replay(grasps, starter)))
   })
 
   print(report.summary())

@@ -4,7 +4,7 @@ import ./choice { Collision }
 import ./grasp { Arm, Grasp }
 import ./model { can_end_with }
 import ./planner { Outcome }
-import ./samples { Sample, Samples, chain, grasp_at, grasps_of }
+import ./samples { Sample, Samples, chain, exchange_arms, grasp_at, grasps_of }
 
 fn frame(grasps: [Grasp]) -> Text { `{"grasps":` + json.encode(copy grasps) + "}\n" }
 
@@ -67,6 +67,123 @@ test "when both arms want one object, either gets it and the other reports that"
 
       """)
     expect stdout.contains("{loser}: 0 picks, 0 failed picks, 1 collision avoided, 2 grasps lost\n")
+  })
+}
+
+// The next five tests run the tasks in their usual order, in which the starter claims first.
+fn one_bolt() -> Text { frame([grasp_at("bolt", 0, 40)]) }
+
+const left_gets_the_bolt = """
+    left picked with grasp 1 (bolt)
+    right picked nothing
+      avoided a collision: it wanted grasp 1 (bolt) while left held grasp 1 (bolt)
+      lost to left: grasp 1 (bolt)
+  """
+
+const right_gets_the_bolt = """
+    left picked nothing
+      avoided a collision: it wanted grasp 1 (bolt) while right held grasp 1 (bolt)
+      lost to right: grasp 1 (bolt)
+    right picked with grasp 1 (bolt)
+  """
+
+test "left starts the odd frames, and right the even ones" with scenarios {
+  stdout = """
+    frame 1
+    {left_gets_the_bolt}
+    frame 2
+    {right_gets_the_bolt}
+    frame 3
+    {left_gets_the_bolt}
+    frame 4
+    {right_gets_the_bolt}
+    total for 4 frames
+      left: 2 picks, 0 failed picks, 2 collisions avoided, 2 grasps lost
+      right: 2 picks, 0 failed picks, 2 collisions avoided, 2 grasps lost
+
+    """
+  with_tool(() => {
+    expect run_command("", input: one_bolt().repeat(4)) == CommandResult { stdout }
+  })
+}
+
+test "a frame with no grasps takes a turn, and a blank line doesn't" with scenarios {
+  stdout = """
+    frame 1
+    {left_gets_the_bolt}
+    frame 2
+    {right_gets_the_bolt}
+    frame 3
+      left picked nothing
+      right picked nothing
+    frame 4
+    {right_gets_the_bolt}
+    total for 4 frames
+      left: 1 pick, 0 failed picks, 2 collisions avoided, 2 grasps lost
+      right: 2 picks, 0 failed picks, 1 collision avoided, 1 grasp lost
+
+    """
+  with_tool(() => {
+    scenarios.write_file("bin.jsonl", "{one_bolt()}\n{one_bolt()}{frame([])}{one_bolt()}")
+    expect run_command("bin.jsonl") == CommandResult { stdout }
+  })
+}
+
+// The arm's first pick fails, and its claim is in the other arm's way until then.
+fn gear_for(arm: Arm) -> Text {
+  frame([
+    grasp_at("gear", 100, 140, score: 0.9, reach: [arm], pick_fails: true),
+    grasp_at("nut", 130, 170, score: 0.8, reach: [arm.other()]),
+    grasp_at("gear", 90, 110, score: 0.4, reach: [arm]),
+  ])
+}
+
+test "an even frame with a failed pick is played as an odd one is" with scenarios {
+  stdout = """
+    frame 1
+      left failed with grasp 1 (gear)
+      left picked with grasp 3 (gear)
+      right picked with grasp 2 (nut)
+        avoided a collision: it wanted grasp 2 (nut) while left held grasp 1 (gear)
+    frame 2
+      left picked with grasp 2 (nut)
+        avoided a collision: it wanted grasp 2 (nut) while right held grasp 1 (gear)
+      right failed with grasp 1 (gear)
+      right picked with grasp 3 (gear)
+    total for 2 frames
+      left: 2 picks, 1 failed pick, 1 collision avoided, 0 grasps lost
+      right: 2 picks, 1 failed pick, 1 collision avoided, 0 grasps lost
+
+    """
+  with_tool(() => {
+    expect run_command("", input: gear_for(:left) + gear_for(:right)) == CommandResult { stdout }
+  })
+}
+
+test "neither arm is favored, whatever frames came before" (frames: Frames) with scenarios {
+  input = frames
+    .flat_map(samples => [copy samples, exchange_arms(samples)])
+    .map(samples => frame(grasps_of(samples)))
+    .join("")
+  with_tool(() => {
+    (body, _) = run_command("", input: input).stdout.cut_text("total for ")
+    printed = body.split_text("frame ").list()[1..].map(read_outcomes)
+    expect printed.size == 2 * frames.size
+    for pair in printed.chunks(2) {
+      [left, right] = pair[0] else panic("each arm has an outcome")
+      expect pair[1] == [Outcome { ..right, arm: :left }, Outcome { ..left, arm: :right }]
+    }
+  })
+}
+
+const readme: [u8] = embed "../README.md"
+const sample_recording: [u8] = embed "../samples/bin.jsonl"
+
+test "the example in README.md runs as shown" with scenarios {
+  with_tool(() => {
+    scenarios.write_file("bin.jsonl", sample_recording)
+    shown = run_command("bin.jsonl").stdout.lines().map(line => "    {line}\n").join("")
+    expect readme.contains("That prints:\n\n{shown}\n")
   })
 }
 

@@ -130,9 +130,22 @@ fn plan(arm: Arm, grasps: [Grasp]) -> Outcome {
   }
 }
 
-fn plan_both(grasps: [Grasp]) -> List<Outcome> { tasks.map(Arm.all, arm => plan(arm, grasps)) }
+// The arm that has the head start in a frame, which is numbered as in the report.
+pub fn starter_of(frame_number: Int) -> Arm {
+  if frame_number % 2 == 0 { :right } else { :left }
+}
 
-// Returns an outcome for each arm, in the order of `Arm.all`.
-pub fn replay(grasps: [Grasp]) -> List<Outcome> {
-  with Bin = SharedBoard { board: Board(grasps) } { plan_both(grasps) }
+claim starter_of(1) == :left
+claim every number: Size { starter_of(number + 1) == starter_of(number).other() }
+
+// The starter's task is only begun first. The other arm doesn't wait for it to claim.
+fn plan_both(grasps: [Grasp], starter: Arm) -> List<Outcome> {
+  var outcomes = tasks.map([starter, starter.other()], arm => plan(arm, grasps))
+  outcomes.sort_by(outcome => Int(outcome.arm))
+  outcomes
+}
+
+// Returns an outcome for each arm, in the order of `Arm.all` whichever starts.
+pub fn replay(grasps: [Grasp], starter: Arm) -> List<Outcome> {
+  with Bin = SharedBoard { board: Board(grasps) } { plan_both(grasps, starter) }
 }

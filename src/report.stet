@@ -53,7 +53,7 @@ fn describe(grasps: [Grasp], outcome: Outcome) -> Text {
   text
 }
 
-pub type Report { frames: Int, by_arm: List<Totals> }
+pub type Report { pub readonly frames: Int, by_arm: List<Totals> }
   claim @by_arm.size == Arm.all.size
 
 pub fn Report.new() -> Report {

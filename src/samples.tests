@@ -56,6 +56,19 @@ pub fn grasps_of(samples: [Sample]) -> List<Grasp> {
   })
 }
 
+// The same frame, in which each arm reaches what the other did.
+pub fn exchange_arms(samples: [Sample]) -> List<Sample> {
+  samples.map(sample => {
+    reach: Reach = match sample.reach {
+      :left => :right
+      :right => :left
+      :both | :neither => sample.reach
+    }
+
+    Sample { ..sample, reach }
+  })
+}
+
 // Two rows of grasps, each of which overlaps its neighbors. The best five fail.
 pub fn chain() -> List<Sample> {
   List.filled_by(8, index => Sample {

@@ -30,6 +30,14 @@ expect_lines 1 '^total for 20,000 frames$'
 expect_lines 160000 'failed with'
 expect_lines 40000 'picked with'
 
+# The arms take turns to start, so each gets about half of the grasps that both want. A real run can
+# be interrupted, which may change who claims first, so a few frames may go the other way.
+recording 20000 1 10 | "$PROGRAM" > out
+expect_lines 20000 'picked with'
+left_picks=$(grep -c 'left picked with' out) || true
+[ "$left_picks" -ge 9900 ] && [ "$left_picks" -le 10100 ] ||
+  { echo "expected left to get about 10,000 of 20,000 picks, but it got $left_picks"; exit 1; }
+
 # The slowest kind of frame: every grasp is a rival of every other, and nearly all of them fail.
 recording 1 3000 0 | "$PROGRAM" > out
 expect_lines 2998 'failed with'
