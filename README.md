@@ -51,9 +51,15 @@ Each line is one frame, `{"grasps":[…]}`, and each grasp in it looks like this
 |-|-|
 | `object` | The object's name, which no other object in the frame has. It's compared exactly, so `bolt` and `Bolt` are two objects |
 | `score` | Higher is better. Of equals, the one that's listed first is better |
-| `footprint` | The open jaws' rectangle, in millimeters with up to three decimal places |
+| `footprint` | The open jaws' rectangle, in millimeters |
 | `reach` | The arms that can reach it, such as `["left"]`. Both, if it's left out |
 | `pick_fails` | `true` if a pick with it fails. It succeeds, if this is left out |
+
+An edge may have any number of decimal places, with or without an exponent. As it's read, it's
+rounded to the nearest 0.001 mm, going by its digits as written. An exact half goes away from zero:
+1.0005 is 1.001, and -1.0005 is -1.001. Every other rule applies to the rounded edges, so jaws that
+end at 10.000000000000002 only touch jaws that begin at 9.999999999999998, and a footprint that has
+no area once it's rounded is refused. Scores aren't rounded.
 
 ## What's proved
 

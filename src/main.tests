@@ -187,6 +187,96 @@ test "the example in README.md runs as shown" with scenarios {
   })
 }
 
+// A frame with a bolt that only left reaches and a nut that only right does. Each is given by its
+// edges along x, as they're written.
+fn bolt_and_nut(bolt: (Str, Str), nut: (Str, Str)) -> Text {
+  `{"grasps":[` + "{written_grasp("bolt", bolt, :left)},{written_grasp("nut", nut, :right)}]}\n"
+}
+
+fn written_grasp(object: Str, x: (Str, Str), arm: Arm) -> Text {
+  `{"object":"OBJECT","score":0.5,"reach":["ARM"],"footprint":{"x":X,"y":{"from":0,"to":20}}}`
+    .replace("OBJECT", object)
+    .replace("ARM", arm.name)
+    .replace("X", `{"from":` + x.0 + `,"to":` + x.1 + "}")
+}
+
+test "jaws that only touch once they're rounded don't conflict" with scenarios {
+  input = bolt_and_nut(
+    ("6.123233995736766e-17", "10.000000000000002"),
+    ("9.999999999999998", "137.48291015625"),
+  ) + bolt_and_nut(("0", "1.0004999"), ("9.995e-1", "50"))
+  stdout = """
+    frame 1
+      left picked with grasp 1 (bolt)
+      right picked with grasp 2 (nut)
+    frame 2
+      left picked with grasp 1 (bolt)
+      right picked with grasp 2 (nut)
+    total for 2 frames
+      left: 2 picks, 0 failed picks, 0 collisions avoided, 0 grasps lost
+      right: 2 picks, 0 failed picks, 0 collisions avoided, 0 grasps lost
+
+    """
+  with_tool(() => {
+    expect run_command("", input: input) == CommandResult { stdout }
+  })
+}
+
+test "jaws that overlap by half a thousandth conflict if it rounds outward" with scenarios {
+  input =
+    bolt_and_nut(("0", "1.0005"), ("1", "50")) + bolt_and_nut(("-40", "-1"), ("-1.0005", "50"))
+  stdout = """
+    frame 1
+      left picked with grasp 1 (bolt)
+      right picked nothing
+        avoided a collision: it wanted grasp 2 (nut) while left held grasp 1 (bolt)
+        lost to left: grasp 2 (nut)
+    frame 2
+      left picked nothing
+        avoided a collision: it wanted grasp 1 (bolt) while right held grasp 2 (nut)
+        lost to right: grasp 1 (bolt)
+      right picked with grasp 2 (nut)
+    total for 2 frames
+      left: 1 pick, 0 failed picks, 1 collision avoided, 1 grasp lost
+      right: 1 pick, 0 failed picks, 1 collision avoided, 1 grasp lost
+
+    """
+  with_tool(() => {
+    expect run_command("", input: input) == CommandResult { stdout }
+  })
+}
+
+fn bolt_between(from: Str, to: Str) -> Text {
+  `{"grasps":[` + written_grasp("bolt", (from, to), :left) + "]}\n"
+}
+
+test "a footprint that rounds to no area, or an edge that's too large, is refused" with scenarios {
+  with_tool(() => {
+    input = bolt_between("5.0004", "5.0005") + bolt_between("5.0001", "5.0004")
+    expect run_command("", input: input) == CommandResult {
+      exit_code: 1,
+      stdout: "frame 1\n  left picked with grasp 1 (bolt)\n  right picked nothing\n",
+      stderr: "grasp-claims: line 2: \"grasps[0].footprint.x\": must start below where it ends\n",
+    }
+
+    expect run_command("", input: bolt_between("0", "1e30")) == CommandResult {
+      exit_code: 1,
+      stderr: "grasp-claims: line 1: \"grasps[0].footprint.x.to\": is out of range\n",
+    }
+  })
+}
+
+test "scores that differ by less than a thousandth aren't equal" with scenarios {
+  input = frame([
+    grasp_at("bolt", 0, 40, score: 0.90001, reach: [:left]),
+    grasp_at("nut", 50, 90, score: 0.90002, reach: [:left]),
+  ])
+  with_tool(() => {
+    expect run_command("", input: input).stdout
+      .starts_with("frame 1\n  left picked with grasp 2 (nut)\n  right picked nothing\n")
+  })
+}
+
 // The indexes of the grasps that a line of the report names.
 fn grasps_named(line: Str) -> List<Size> {
   line.words().filter_map(word => Size.of((try word.to_int()) - 1))

@@ -38,6 +38,15 @@ left_picks=$(grep -c 'left picked with' out) || true
 [ "$left_picks" -ge 9900 ] && [ "$left_picks" -le 10100 ] ||
   { echo "expected left to get about 10,000 of 20,000 picks, but it got $left_picks"; exit 1; }
 
+# An edge with ten million digits, which is just under a half. So the jaws only touch.
+{
+  printf '{"grasps":[{"object":"bolt","score":1,"footprint":{"x":{"from":0,"to":1.0004'
+  head -c 10000000 /dev/zero | tr '\0' 9
+  printf '},"y":{"from":0,"to":1}}},'
+  echo '{"object":"nut","score":1,"footprint":{"x":{"from":1,"to":2},"y":{"from":0,"to":1}}}]}'
+} | "$PROGRAM" > out
+expect_lines 2 'picked with'
+
 # The slowest kind of frame: every grasp is a rival of every other, and nearly all of them fail.
 recording 1 3000 0 | "$PROGRAM" > out
 expect_lines 2998 'failed with'
