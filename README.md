@@ -64,6 +64,10 @@ no area once it's rounded is refused. Scores aren't rounded.
 ## What's proved
 
 - Two footprints overlap just when they share interior area, whichever way round it's asked.
+- Rounding turns a number's digits and exponent into the nearest thousandth, with an exact half
+  going away from zero. It only refuses a number whose thousandths don't fit in 64 bits.
+- Edges that are rounded like that never make footprints overlap that, as written, only touch or lie
+  apart. They never hide an overlap that's more than 0.001 mm deep along both axes.
 - No two live claims are on the same object or overlap. An arm holds at most one, within its reach.
 - A claim voids all its open rivals and changes nothing else. A voided grasp can't be claimed.
 - A release revives just the rivals that conflict with no other live claim.
@@ -109,6 +113,8 @@ avoided and grasps lost.
   slow model in which the arms take one step at a time.
 - Reading the recording, replaying each frame once, and the report's text. Tests read the printed
   frames back, compare them with the model, and add them up to check the printed totals.
+- Finding an edge's digits and exponent in the JSON, and the shortcut that reads an edge which needs
+  no rounding.
 - Size: 200,000 frames of 10 grasps took 2 s, and so did one frame of a million with few failed
   picks. Each attempt looks at the whole frame, so thousands of failed picks in one frame are slow.
   A frame of rivals that nearly all fail took 1 s with 5,000, 24 s with 20,000 and 4 minutes with

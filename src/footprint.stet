@@ -2,7 +2,7 @@
 import decimal
 import format
 import json { Json }
-import ./rounding
+import ./rounding { Fraction, rounds_to }
 
 // Exact, so that two edges that were recorded at the same place do touch.
 pub type Millimeters = Decimal(3)
@@ -78,4 +78,60 @@ pub fn Footprint.overlaps(self, other: Footprint) -> Bool {
 
 pub proof fn overlap_is_symmetric(a: Footprint, b: Footprint) {
   claim a.overlaps(b) == b.overlaps(a)
+}
+
+// A footprint as it's written, with each edge in exact thousandths of a millimeter.
+pub spec data WrittenExtent { from: Fraction, to: Fraction }
+pub spec data WrittenFootprint { x: WrittenExtent, y: WrittenExtent }
+
+spec fn is_rounded_from(extent: Extent, written: WrittenExtent) -> Bool {
+  rounds_to(written.from, extent.from.units) and rounds_to(written.to, extent.to.units)
+}
+
+// Whether `end` is more than this many thousandths beyond `start`.
+spec fn is_beyond(end: Fraction, start: Fraction, thousandths: Int) -> Bool {
+  end.numerator * start.denominator - start.numerator * end.denominator
+    > thousandths * end.denominator * start.denominator
+}
+
+// Whether each extent ends more than this many thousandths beyond where the other starts.
+spec fn cross_by(a: WrittenExtent, b: WrittenExtent, thousandths: Int) -> Bool {
+  is_beyond(a.to, b.from, thousandths) and is_beyond(b.to, a.from, thousandths)
+}
+
+proof fn rounding_keeps_order(
+  end: Fraction,
+  rounded_end: Int,
+  start: Fraction,
+  rounded_start: Int,
+) {
+  require rounds_to(end, rounded_end), rounds_to(start, rounded_start)
+
+  claim if rounded_end > rounded_start { is_beyond(end, start, 0) }
+  claim if is_beyond(end, start, 1) { rounded_end > rounded_start }
+}
+
+pub proof fn rounding_is_safe(
+  a: Footprint,
+  written_a: WrittenFootprint,
+  b: Footprint,
+  written_b: WrittenFootprint,
+) {
+  require is_rounded_from(a.x, written_a.x), is_rounded_from(a.y, written_a.y)
+  require is_rounded_from(b.x, written_b.x), is_rounded_from(b.y, written_b.y)
+
+  // It never makes footprints overlap that, as written, only touch or lie apart.
+  claim if a.overlaps(b) {
+    cross_by(written_a.x, written_b.x, 0) and cross_by(written_a.y, written_b.y, 0)
+  }
+
+  // It never hides an overlap that's more than a thousandth deep along both axes.
+  claim if cross_by(written_a.x, written_b.x, 1) and cross_by(written_a.y, written_b.y, 1) {
+    a.overlaps(b)
+  }
+
+  rounding_keeps_order(written_a.x.to, a.x.to.units, written_b.x.from, b.x.from.units)
+  rounding_keeps_order(written_b.x.to, b.x.to.units, written_a.x.from, a.x.from.units)
+  rounding_keeps_order(written_a.y.to, a.y.to.units, written_b.y.from, b.y.from.units)
+  rounding_keeps_order(written_b.y.to, b.y.to.units, written_a.y.from, a.y.from.units)
 }

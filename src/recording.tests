@@ -54,6 +54,19 @@ test "the lowest and highest edges are accepted" {
   expect extent.from.units == Int.min_value() and extent.to.units == Int.max_value()
 }
 
+test "rounding makes no overlap, and hides none that's more than a thousandth deep" {
+  // These count ten-thousandths, so they include edges that need no rounding, and halves.
+  for end in -25..=25 {
+    for start in -25..=25 {
+      first = parse_frame(bolt.replace(`-2.5,"to":10`, "-1,\"to\":{end}e-4"))[0]
+      second = parse_frame(bolt.replace("-2.5", "{start}e-4"))[0]
+      overlaps = first.footprint.overlaps(second.footprint)
+      if end <= start { expect not overlaps }
+      if end - start > 10 { expect overlaps }
+    }
+  }
+}
+
 test refusal {
   "-2.5", "10"                     => `"grasps[0].footprint.x": must start below where it ends`
   "-2.5", "11"                     => `"grasps[0].footprint.x": must start below where it ends`
