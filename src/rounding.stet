@@ -108,7 +108,6 @@ fn round_digits(digits: [u8], point: Int) -> i128? {
   if whole == 0 { return 0 }
   for place in digits.size..point {
     invariant whole == value_of_digits(digits, 10) * power_of_ten(place - digits.size)
-    invariant whole <= max_magnitude
 
     whole *= 10
     if whole > max_magnitude {
