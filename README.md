@@ -116,9 +116,9 @@ avoided and grasps lost.
 - Finding an edge's digits and exponent in the JSON, and the shortcut that reads an edge which needs
   no rounding.
 - Size: 200,000 frames of 10 grasps took 2 s, and so did one frame of a million with few failed
-  picks. Each attempt looks at the whole frame, so thousands of failed picks in one frame are slow.
-  A frame of rivals that nearly all fail took 1 s with 5,000, 24 s with 20,000 and 4 minutes with
-  60,000.
+  picks. With every edge written as a float's full digits, those frames took up to 3 s. Each attempt
+  looks at the whole frame, so thousands of failed picks in one frame are slow. A frame of rivals
+  that nearly all fail took 1 s with 5,000, 24 s with 20,000 and 4 minutes with 60,000.
 
 It's checked at run time that nothing cancels a planner. The command also still checks what the
 proof shows of the steps: that an arm holds no claim when it chooses, that its chosen grasp can be
