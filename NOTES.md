@@ -5,9 +5,11 @@ None.
 
 ## Rules that must always hold
 1. Whichever arm starts, the arms never hold claims on the same object, or on footprints that
-   overlap.
-2. Footprints overlap only if they share interior area, whichever way round it's asked. Touching
-   isn't overlapping.
+   overlap. In either form and at any angle, that includes every overlap over 0.01 mm deep.
+2. Whether footprints overlap is the same whichever way round it's asked. Those that only touch or
+   lie apart never do, unless it's their boxes that are compared. Two that are given by edges
+   overlap just when they share interior area. When either is given by its center, they don't
+   overlap at a depth of 0.001 mm or less, and do at more than 0.01 mm, by the numbers as written.
 3. A claim voids all its rivals in the same step, and nothing else. A voided grasp is never claimed.
 4. A failed pick releases its claim, which revives just the rivals that conflict with no other live
    claim.
@@ -18,17 +20,23 @@ None.
    under way.
 9. Neither arm is favored. If the arms are exchanged in a frame, and it's moved from an odd place to
    an even one, its usual report is the same with the arms exchanged.
-10. Rounding never makes footprints overlap that, as written, only touch or lie apart. It never
-    hides an overlap that's more than 0.001 mm deep along both axes.
+10. Rounding never makes footprints overlap that, as written, only touch or lie apart. Between
+    two that are given by edges, it never hides an overlap that's more than 0.001 mm deep along both
+    axes.
+11. Footprints that overlap without `--bounding-boxes` also overlap with it. The option changes
+    neither which frames are refused nor anything about footprints that are given by edges.
 
 ## Other rules that a user would notice
 - Left starts the odd frames and right the even ones, by the frame's number in the report. Starting
   is only a head start: neither arm waits for the other to claim. The report lists left first.
 - An edge is rounded to the nearest 0.001 mm as it's read, by its digits as written, and an exact
   half goes away from zero. Every other rule applies to the rounded edges. Scores aren't rounded.
-- An edge may be in quotes, and then means what the same number does without them.
-- A footprint's sides run along the bin's axes, for now. Record rotated jaws by their bounding box,
-  which may void more rivals but never fewer.
+- A center, a length and a width are read and rounded as edges are. An angle is read as a score is.
+- An edge may be in quotes, and then means what the same number does without them. An angle can't.
+- Between the two depths, the line is drawn at about 0.005 mm, by the rounded numbers.
+- A footprint that has an `x` or a `y` is taken to be given by edges, so if it mixes the two forms,
+  the error names a field of the other. One that has no field of either form is taken that way too.
+- A null `degrees` or `radians` is refused, even beside the other.
 - The recording gives each grasp's score, which arms reach it and whether its pick fails.
 - A successful pick's claim lasts until its frame ends, so an arm picks at most one object from a
   frame. No claim carries over.
