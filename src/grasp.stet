@@ -1,6 +1,6 @@
 // A candidate grasp, and when two of them are rivals.
 import json { Json }
-import ./footprint { Footprint, share_area }
+import ./edges { Edges, share_area }
 
 pub type Arm = left | right
 
@@ -21,7 +21,7 @@ pub type ObjectName = Text
 
 pub data Grasp is Json {
   object: ObjectName,
-  footprint: Footprint,
+  footprint: Edges,
   score: Score,
   reach: List<Arm> = [:left, :right],  // the arms that can reach it
   pick_fails: Bool = false,  // how a pick with it ends, which a planner only learns by trying

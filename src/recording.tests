@@ -1,4 +1,4 @@
-import ./footprint { Extent, Footprint, Millimeters }
+import ./edges { Extent, Edges, Millimeters }
 import ./samples { grasp_at }
 
 const bolt = `{"grasps":[{"object":"bolt","score":0.5,`
@@ -37,7 +37,7 @@ test "all four edges are rounded, and the score isn't" {
   grasp = parse_frame(line)[0]
   expect grasp.score == 0.90001
   expect grasp.footprint
-    == Footprint { x: Extent { from: 0, to: 1.001 }, y: Extent { from: 2.002, to: 137.483 } }
+    == Edges { x: Extent { from: 0, to: 1.001 }, y: Extent { from: 2.002, to: 137.483 } }
 }
 
 test "an edge that needs no rounding means just what it says" (exact: Millimeters) {

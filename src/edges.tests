@@ -1,8 +1,8 @@
-fn rectangle(x: (Millimeters, Millimeters), y: (Millimeters, Millimeters)) -> Footprint {
-  Footprint { x: Extent { from: x.0, to: x.1 }, y: Extent { from: y.0, to: y.1 } }
+fn rectangle(x: (Millimeters, Millimeters), y: (Millimeters, Millimeters)) -> Edges {
+  Edges { x: Extent { from: x.0, to: x.1 }, y: Extent { from: y.0, to: y.1 } }
 }
 
-fn overlaps_square(other: Footprint) -> Bool { rectangle((0, 10), (0, 10)).overlaps(other) }
+fn overlaps_square(other: Edges) -> Bool { rectangle((0, 10), (0, 10)).overlaps(other) }
 
 test "footprints that share interior area overlap" {
   expect overlaps_square(rectangle((0, 10), (0, 10)))          // the same

@@ -1,4 +1,4 @@
-// The part of the bin floor that an arm's open jaws occupy.
+// A footprint that's given by its edges, and the millimeters that every footprint is measured in.
 import decimal
 import format
 import json { Json }
@@ -48,22 +48,22 @@ pub data Extent { from: Millimeters, to: Millimeters }
   where from < to, "must start below where it ends"
 
 // A rectangle whose sides run along the bin's axes.
-pub data Footprint { x: Extent, y: Extent }
+pub data Edges { x: Extent, y: Extent }
 
 fn Extent.overlaps(self, other: Extent) -> Bool { @from < other.to and other.from < @to }
 
 // Whether the footprint covers the square micrometer whose lowest corner is at (x, y). Every edge
 // lies on that grid, so two footprints share interior area just when they cover the same square.
-spec fn covers(footprint: Footprint, x: Int, y: Int) -> Bool {
+spec fn covers(footprint: Edges, x: Int, y: Int) -> Bool {
   footprint.x.from.units <= x < footprint.x.to.units
     and footprint.y.from.units <= y < footprint.y.to.units
 }
 
-pub spec fn share_area(a: Footprint, b: Footprint) -> Bool {
+pub spec fn share_area(a: Edges, b: Edges) -> Bool {
   any x: Int, y: Int { covers(a, x, y) and covers(b, x, y) }
 }
 
-pub fn Footprint.overlaps(self, other: Footprint) -> Bool {
+pub fn Edges.overlaps(self, other: Edges) -> Bool {
   claim result == share_area(self, other)
 
   // If they share any square, they share this one.
@@ -76,13 +76,11 @@ pub fn Footprint.overlaps(self, other: Footprint) -> Bool {
   @x.overlaps(other.x) and @y.overlaps(other.y)
 }
 
-pub proof fn overlap_is_symmetric(a: Footprint, b: Footprint) {
-  claim a.overlaps(b) == b.overlaps(a)
-}
+pub proof fn overlap_is_symmetric(a: Edges, b: Edges) { claim a.overlaps(b) == b.overlaps(a) }
 
 // A footprint as it's written, with each edge in exact thousandths of a millimeter.
 pub spec data WrittenExtent { from: Fraction, to: Fraction }
-pub spec data WrittenFootprint { x: WrittenExtent, y: WrittenExtent }
+pub spec data WrittenEdges { x: WrittenExtent, y: WrittenExtent }
 
 spec fn is_rounded_from(extent: Extent, written: WrittenExtent) -> Bool {
   rounds_to(written.from, extent.from.units) and rounds_to(written.to, extent.to.units)
@@ -112,10 +110,10 @@ proof fn rounding_keeps_order(
 }
 
 pub proof fn rounding_is_safe(
-  a: Footprint,
-  written_a: WrittenFootprint,
-  b: Footprint,
-  written_b: WrittenFootprint,
+  a: Edges,
+  written_a: WrittenEdges,
+  b: Edges,
+  written_b: WrittenEdges,
 ) {
   require is_rounded_from(a.x, written_a.x), is_rounded_from(a.y, written_a.y)
   require is_rounded_from(b.x, written_b.x), is_rounded_from(b.y, written_b.y)
