@@ -1,0 +1,74 @@
+import ./edges { Extent, Millimeters }
+import ./turned { Center }
+
+fn jaws(
+  x: Millimeters,
+  y: Millimeters,
+  degrees: F64,
+  length: Millimeters = 90,
+  width: Millimeters = 20,
+) -> Footprint {
+  direction = Direction.at(degrees.to_radians())
+  :turned(Turned { center: Center { x, y }, length, width, direction })
+}
+
+fn between(x: (Millimeters, Millimeters), y: (Millimeters, Millimeters)) -> Footprint {
+  :edges(Edges { x: Extent { from: x.0, to: x.1 }, y: Extent { from: y.0, to: y.1 } })
+}
+
+// Asks both ways round.
+fn collide(a: Footprint, b: Footprint) -> Bool {
+  expect a.overlaps(b) == b.overlaps(a)
+  a.overlaps(b)
+}
+
+const lowest = Millimeters.units(Int.min_value())
+const highest = Millimeters.units(Int.max_value())
+
+test "turned jaws that lie side by side, or only touch, don't overlap" {
+  expect not collide(jaws(0, 0, 45.0), jaws(40, 0, 45.0))
+  expect not collide(jaws(0, 0, 30.0), jaws(40, 0, 30.0))
+  expect not collide(jaws(0, 0, 90.0), jaws(20, 0, -90.0))
+  expect not collide(jaws(0, 0, 0.0), jaws(90, 20, 180.0))  // at a corner
+}
+
+test "jaws that cross, or lie one inside the other, overlap" {
+  expect collide(jaws(0, 0, 45.0), jaws(0, 0, -45.0))
+  expect collide(jaws(0, 0, 45.0), jaws(5, 5, 17.0, length: 1, width: 1))
+  expect collide(jaws(0, 0, 45.0), between((0, 0.001), (0, 0.001)))
+  expect collide(jaws(0, 0, 45.0), between((-100, 100), (-100, 100)))
+}
+
+test "the length runs along the angle, and the width may exceed it" {
+  nut = between((25, 35), (15, 25))
+  expect collide(jaws(0, 0, each(30.0, 210.0)), nut)
+  expect not collide(jaws(0, 0, -30.0), nut)
+  expect collide(jaws(0, 0, 120.0, length: 20, width: 90), nut)
+}
+
+test "a depth of a thousandth isn't an overlap, and one of over a hundredth is" {
+  expect not collide(jaws(0, 0, 30.0), jaws(39.998, 0, 30.0))
+  expect collide(jaws(0, 0, 30.0), jaws(39.979, 0, 30.0))
+  expect not collide(jaws(0, 0, 0.0), between((44.999, 80), (-10, 10)))
+  expect collide(jaws(0, 0, 0.0), between((44.989, 80), (-10, 10)))
+}
+
+test "two footprints that are given by edges overlap by any depth" {
+  expect collide(between((0, 10), (0, 10)), between((9.999, 20), (0, 10)))
+  expect not collide(between((0, 10), (0, 10)), between((10, 20), (0, 10)))
+}
+
+test "that holds against edges that are as far out, or as close together, as they can be" {
+  everywhere = (lowest, highest)
+  expect collide(jaws(100_000, -100_000, 45.0, 10_000, 10_000), between(everywhere, everywhere))
+  expect collide(jaws(0, 0, 45.0, length: 1, width: 1), between(everywhere, (0, 0.001)))
+  expect not collide(jaws(0, 0, 45.0), between((highest - 0.001, highest), everywhere))
+
+  // These jaws reach to x = 43.9711.
+  expect not collide(jaws(0, 0, 30.0), between((43.971, highest), everywhere))
+  expect collide(jaws(0, 0, 30.0), between((43.961, highest), everywhere))
+
+  // The corner of a quarter of the floor meets their side at (-5, 8.6603).
+  expect not collide(jaws(0, 0, 30.0), between((lowest, -5), (8.66, highest)))
+  expect collide(jaws(0, 0, 30.0), between((lowest, -5), (8.648, highest)))
+}
