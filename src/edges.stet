@@ -48,7 +48,7 @@ pub data Extent { from: Millimeters, to: Millimeters }
   where from < to, "must start below where it ends"
 
 // A rectangle whose sides run along the bin's axes.
-pub data Edges { x: Extent, y: Extent }
+pub data Edges is Json { x: Extent, y: Extent }
 
 fn Extent.overlaps(self, other: Extent) -> Bool { @from < other.to and other.from < @to }
 

@@ -1,9 +1,45 @@
 // The part of the bin floor that an arm's open jaws occupy, and when two of them overlap.
+import format
+import json { Json }
 import ./direction { Direction, unit, x_axis, y_axis }
 import ./edges { Edges }
-import ./turned { Turned }
+import ./turned { Recorded, Turned, field_names }
 
 pub type Footprint = edges(Edges) | turned(Turned)
+
+// Each form has its own reader, so that an error only speaks of that form's fields.
+pub Footprint is Json {
+  fn put_to(self, edit out: json.Out, depth: format.Levels) {
+    match self {
+      :edges(edges) => edges.put_to(edit out, depth)
+      :turned(jaws) => jaws.recorded().put_to(edit out, depth)
+    }
+  }
+
+  fn get_from<I: format.Reader of json.In>(edit input: I, depth: format.Levels) -> Footprint? {
+    if try input.own(own => some(is_turned_next(copy own) == true)) {
+      :turned((try Recorded.get_from(edit input, depth)).turned())
+    } else {
+      :edges(try Edges.get_from(edit input, depth))
+    }
+  }
+}
+
+// Whether the next value has a field of the turned form, and none of the other. Returns none if it
+// isn't an object. It reads its own copy of the input, so the caller's stays where it is.
+fn is_turned_next(take input: json.In) -> Bool? {
+  _ = try input.begin_map()
+  var count = 0, is_turned = false
+  while try input.more_entries(count) {
+    name = try input.key()
+    if name == "x" or name == "y" { return false }
+    is_turned = is_turned or field_names.has(name)
+    _ = try input.skip()
+    count += 1
+  }
+
+  is_turned
+}
 
 // Unless both footprints are given by edges, an overlap has to be deeper than this many thousandths
 // of a millimeter. Rounding the numbers as written moves a depth by less than 2.2 of those, so a

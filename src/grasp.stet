@@ -1,6 +1,6 @@
 // A candidate grasp, and when two of them are rivals.
 import json { Json }
-import ./edges { Edges, share_area }
+import ./footprint { Footprint }
 
 pub type Arm = left | right
 
@@ -21,14 +21,14 @@ pub type ObjectName = Text
 
 pub data Grasp is Json {
   object: ObjectName,
-  footprint: Edges,
+  footprint: Footprint,
   score: Score,
   reach: List<Arm> = [:left, :right],  // the arms that can reach it
   pick_fails: Bool = false,  // how a pick with it ends, which a planner only learns by trying
 }
 
 pub spec fn are_rivals(a: Grasp, b: Grasp) -> Bool {
-  a.object == b.object or share_area(a.footprint, b.footprint)
+  a.object == b.object or a.footprint.overlaps(b.footprint)
 }
 
 pub fn Grasp.conflicts_with(self, other: Grasp) -> Bool {

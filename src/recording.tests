@@ -1,5 +1,7 @@
+import ./direction { Direction }
 import ./edges { Extent, Edges, Millimeters }
 import ./samples { grasp_at }
+import ./turned { Center, Turned }
 
 const bolt = `{"grasps":[{"object":"bolt","score":0.5,`
   + `"footprint":{"x":{"from":-2.5,"to":10},"y":{"from":0,"to":10}}}]}`
@@ -18,9 +20,12 @@ test "unless it says otherwise, both arms reach a grasp and its pick succeeds" {
 
 test "a frame may have no grasps" { expect parse_frame(`{"grasps":[]}`) == [] }
 
-fn edge(written: Str) -> Millimeters {
-  parse_frame(bolt.replace("-2.5", written))[0].footprint.x.from
+fn edges_in(line: Str) -> Edges {
+  :edges(edges) = parse_frame(line)[0].footprint else panic("it's given by its edges")
+  edges
 }
+
+fn edge(written: Str) -> Millimeters { edges_in(bolt.replace("-2.5", written)).x.from }
 
 test "an edge is rounded to the nearest thousandth, in quotes or not" {
   quote = each("", `"`)
@@ -37,7 +42,7 @@ test "all four edges are rounded, and the score isn't" {
   grasp = parse_frame(line)[0]
   expect grasp.score == 0.90001
   expect grasp.footprint
-    == Edges { x: Extent { from: 0, to: 1.001 }, y: Extent { from: 2.002, to: 137.483 } }
+    == :edges(Edges { x: Extent { from: 0, to: 1.001 }, y: Extent { from: 2.002, to: 137.483 } })
 }
 
 test "an edge that needs no rounding means just what it says" (exact: Millimeters) {
@@ -50,7 +55,7 @@ test "an edge that needs no rounding means just what it says" (exact: Millimeter
 
 test "the lowest and highest edges are accepted" {
   line = bolt.replace(`-2.5,"to":10`, `-9223372036854775.808,"to":9223372036854775.807`)
-  extent = parse_frame(line)[0].footprint.x
+  extent = edges_in(line).x
   expect extent.from.units == Int.min_value() and extent.to.units == Int.max_value()
 }
 
@@ -87,4 +92,84 @@ test refusal {
   "0.5", `0.5,"reach":["middle"]`  => `"grasps[0].reach[0]": must be left or right`
   "0.5", `0.5,"raech":[]`          => `"grasps[0].raech": isn't allowed here. Did you mean reach?`
   "]}", ""                         => "must be JSON, but ends too soon"
+}
+
+const jaws = `{"center":{"x":120,"y":60},"length":90,"width":20,"degrees":30}`
+
+fn frame_with(footprint: Str) -> Text {
+  `{"grasps":[{"object":"bolt","score":0.5,"footprint":` + footprint + "}]}"
+}
+
+// The jaws above, once a piece of them is replaced.
+fn turned_with(piece: Str, replacement: Str) -> Turned {
+  footprint = parse_frame(frame_with(jaws.replace(piece, replacement)))[0].footprint
+  :turned(turned) = footprint else panic("it's given by its center")
+  turned
+}
+
+test "turned jaws may give degrees or radians, and their fields in any order" {
+  direction = Direction { x: 866_025_404, y: 500_000_000 }
+  expected = Turned { center: Center { x: 120, y: 60 }, length: 90, width: 20, direction }
+  expect turned_with("30", "3e1") == expected
+  expect turned_with(`"degrees":30`, `"radians":0.5235987755982988`) == expected
+  expect turned_with(jaws, `{ "degrees":30, "width":20, "length":90, "center":{"y":60,"x":120} }`)
+    == expected
+}
+
+test "a center and a size are rounded as edges are, and the angle isn't" {
+  expect turned_with(`120,"y":60`, `1.0005,"y":"-1.0005"`).center == Center { x: 1.001, y: -1.001 }
+  expect turned_with("90", `"9.00004e1"`).length == 90
+  expect turned_with(":20", ":0.9995").width == 1
+  expect turned_with("30", "0.0001").direction.y == 1745
+}
+
+test "turned jaws read back as they're written" {
+  grasps = parse_frame(frame_with(jaws))
+  expect parse_frame(json.encode(Frame { grasps })) == grasps
+}
+
+// Why the jaws above are refused once a piece of them is replaced, after the footprint's path.
+fn turned_refusal(piece: Str, replacement: Str) -> Text {
+  _ = parse_frame(frame_with(jaws.replace(piece, replacement))) catch e {
+    return e.public_message().replace(`"`, "").replace("grasps[0].footprint", "")
+  }
+
+  "accepted"
+}
+
+test turned_refusal {
+  "120", "100000.0004"                      => "accepted"
+  "120", "100000.0005"                      => ".center.x: must be -100,000 to 100,000"
+  "60", "-100000.0004"                      => "accepted"
+  "60", "-100000.0005"                      => ".center.y: must be -100,000 to 100,000"
+  "60", "1e30"                              => ".center.y: is out of range"
+  "90", "10000.0004"                        => "accepted"
+  "90", "10000.0005"                        => ".length: must be 1 to 10,000"
+  "90", "-90"                               => ".length: must be 1 to 10,000"
+  ":20", ":0.9994"                          => ".width: must be 1 to 10,000"
+  "30", "360"                               => "accepted"
+  "30", "-360"                              => "accepted"
+  "30", "360.0001"                          => ".degrees: must be -360 to 360"
+  "30", "-360.0001"                         => ".degrees: must be -360 to 360"
+  "30", `"30"`                              => ".degrees: must be a number"
+  "30", `"NaN"`                             => ".degrees: must be a finite number"
+  "30", "1e999"                             => ".degrees: is out of range"
+  `degrees":30`, `radians":6.2832`          => "accepted"
+  `degrees":30`, `radians":-6.2832`         => "accepted"
+  `degrees":30`, `radians":6.28321`         => ".radians: must be -6.2832 to 6.2832"
+  `degrees":30`, `radians":-6.28321`        => ".radians: must be -6.2832 to 6.2832"
+  "30", `30,"radians":0.5236`               => ": must have exactly one of degrees and radians"
+  `,"degrees":30`, ""                       => ": must have exactly one of degrees and radians"
+  "30", `30,"radians":null`                 => ".radians: is null"
+  `"center":{"x":120,"y":60},`, ""          => ".center: is needed"
+  `,"y":60`, ""                             => ".center.y: is needed"
+  `"length":90,`, ""                        => ".length: is needed"
+  `"width":20,`, ""                         => ".width: is needed"
+  "60", `60,"z":0`                          => ".center.z: isn't allowed here"
+  "center", "centre"                        => ".centre: isn't allowed here. Did you mean center?"
+  "30", `30,"y":{"from":0,"to":1}`          => ".center: isn't allowed here"
+  jaws, `{"x":{"from":0,"to":1},"width":1}` => ".width: isn't allowed here"
+  jaws, "\{}"                               => ".x: is needed"
+  jaws, "null"                              => ": is null"
+  jaws, "[]"                                => ": must be an object"
 }

@@ -1,5 +1,6 @@
 // Grasps for the other tests.
 import ./edges { Extent, Edges, Millimeters }
+import ./footprint { Footprint }
 import ./grasp { Arm, Grasp }
 
 // A grasp whose jaws cover `from` to `to` along a strip of the bin floor.
@@ -11,7 +12,7 @@ pub fn grasp_at(
   reach: List<Arm> = [:left, :right],
   pick_fails: Bool = false,
 ) -> Grasp {
-  footprint = Edges { x: Extent { from, to }, y: Extent { from: 0, to: 10 } }
+  footprint = Footprint.edges(Edges { x: Extent { from, to }, y: Extent { from: 0, to: 10 } })
   Grasp { object, footprint, score, reach, pick_fails }
 }
 
@@ -49,7 +50,10 @@ fn extent(from: Place, size: Width) -> Extent {
 pub fn grasps_of(samples: [Sample]) -> List<Grasp> {
   samples.map(sample => Grasp {
     object: sample.object.name,
-    footprint: Edges { x: extent(sample.x, sample.width), y: extent(sample.y, sample.depth) },
+    footprint: :edges(Edges {
+      x: extent(sample.x, sample.width),
+      y: extent(sample.y, sample.depth),
+    }),
     score: F64(sample.score),
     reach: sample.reach.arms,
     pick_fails: sample.pick_fails,

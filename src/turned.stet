@@ -1,10 +1,37 @@
 // A footprint that's given by its center, its size and an angle.
+import json { Json }
 import ./direction { Direction }
 import ./edges { Millimeters }
 
-pub type Coordinate = Millimeters where -100_000 <= it <= 100_000
-pub type Side = Millimeters where 1 <= it <= 10_000
+pub type Coordinate = Millimeters where -100_000 <= it <= 100_000, "must be -100,000 to 100,000"
+pub type Side = Millimeters where 1 <= it <= 10_000, "must be 1 to 10,000"
 pub data Center { x: Coordinate, y: Coordinate }
 
 // Its length runs along its direction.
 pub data Turned { center: Center, length: Side, width: Side, direction: Direction }
+
+pub type Degrees = F64 where -360.0 <= it <= 360.0, "must be -360 to 360"
+pub type Radians = F64 where -6.2832 <= it <= 6.2832, "must be -6.2832 to 6.2832"
+
+// The same, as a recording gives it.
+pub data Recorded {
+  center: Center,
+  length: Side,
+  width: Side,
+  degrees: Degrees? = none,
+  radians: Radians? = none,
+} where (degrees is none) != (radians is none), "must have exactly one of degrees and radians"
+
+pub Recorded is Json { null_is_none = false }
+
+pub const field_names: List<Text> = ["center", "length", "width", "degrees", "radians"]
+
+pub fn Recorded.turned(self) -> Turned {
+  radians = @degrees?.to_radians() else @radians else panic("it has an angle")
+  Turned { center: @center, length: @length, width: @width, direction: Direction.at(radians) }
+}
+
+pub fn Turned.recorded(self) -> Recorded {
+  radians = F64(@direction.y).atan2(F64(@direction.x))
+  Recorded { center: @center, length: @length, width: @width, radians }
+}
