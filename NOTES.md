@@ -33,7 +33,7 @@ None.
   half goes away from zero. Every other rule applies to the rounded edges. Scores aren't rounded.
 - A center, a length and a width are read and rounded as edges are. An angle is read as a score is.
 - An edge may be in quotes, and then means what the same number does without them. An angle can't.
-- Between the two depths, the line is drawn at about 0.005 mm, by the rounded numbers.
+- Between the two depths, the line is drawn at about 0.006 mm, by the rounded numbers.
 - A footprint that has an `x` or a `y` is taken to be given by edges, so if it mixes the two forms,
   the error names a field of the other. One that has no field of either form is taken that way too.
 - A null `degrees` or `radians` is refused, even beside the other.

@@ -1,8 +1,10 @@
 // The part of the bin floor that an arm's open jaws occupy, and when two of them overlap.
 import format
 import json { Json }
-import ./direction { Direction, unit, x_axis, y_axis }
+import ./direction { x_axis }
 import ./edges { Edges }
+import ./estimate { Small, max_thousandths }
+import ./rectangle { Rectangle }
 import ./turned { Recorded, Turned, field_names }
 
 pub type Footprint = edges(Edges) | turned(Turned)
@@ -41,54 +43,57 @@ fn is_turned_next(take input: json.In) -> Bool? {
   is_turned
 }
 
-// Unless both footprints are given by edges, an overlap has to be deeper than this many thousandths
-// of a millimeter. Rounding the numbers as written moves a depth by less than 2.2 of those, so a
-// depth of 1 never counts, and one of 10 always does.
-const tolerance = 5
-
-// The stretch of a line that a footprint lies across. A thousandth of a millimeter counts as
-// `2 * unit * unit`, so that nothing is ever divided.
-data Shadow { middle: i128, radius: i128 }
-
-fn Footprint.shadow_on(self, line: Direction) -> Shadow {
+fn Footprint.rectangle(self) -> Rectangle {
   match self {
-    :edges(Edges { x, y }) => {
-      along_x = unit * line.x
-      along_y = unit * line.y
-      Shadow {
-        middle: (i128(x.to.units) + x.from.units) * along_x
-          + (i128(y.to.units) + y.from.units) * along_y,
-        radius: (i128(x.to.units) - x.from.units) * along_x.abs()
-          + (i128(y.to.units) - y.from.units) * along_y.abs(),
-      }
+    :edges(Edges { x, y }) => Rectangle {
+      twice_x: i128(x.to.units) + x.from.units,
+      twice_y: i128(y.to.units) + y.from.units,
+      length: i128(x.to.units) - x.from.units,
+      width: i128(y.to.units) - y.from.units,
+      direction: x_axis,
     }
-    :turned(Turned { center, length, width, direction }) => Shadow {
-      middle: i128(center.x.units * line.x + center.y.units * line.y) * (2 * unit),
-      radius: i128(length.units) * direction.dot(line).abs()
-        + i128(width.units) * direction.across().dot(line).abs(),
+    :turned(Turned { center, length, width, direction }) => Rectangle {
+      twice_x: 2 * center.x.units,
+      twice_y: 2 * center.y.units,
+      length: length.units,
+      width: width.units,
+      direction,
     }
   }
 }
 
-// Whether one would have to slide further than the tolerance, either way along the line, to take
-// its shadow off the other's. That's not the shadows' common length, which a thin one keeps short.
-fn overlap_along(a: Footprint, b: Footprint, line: Direction) -> Bool {
-  one = a.shadow_on(line)
-  other = b.shadow_on(line)
-  one.radius + other.radius - (one.middle - other.middle).abs() > i128(2 * tolerance) * unit * unit
+// The same rectangle, or none if an edge is too far out.
+inline fn Footprint.small(self) -> Small? {
+  match self {
+    :edges(Edges { x, y }) => {
+      if min(x.from.units, y.from.units) < -max_thousandths { return none }
+      if max(x.to.units, y.to.units) > max_thousandths { return none }
+      Small {
+        twice_x: x.to.units + x.from.units,
+        twice_y: y.to.units + y.from.units,
+        length: x.to.units - x.from.units,
+        width: y.to.units - y.from.units,
+        direction: x_axis,
+      }
+    }
+    :turned(Turned { center, length, width, direction }) => Small {
+      twice_x: 2 * center.x.units,
+      twice_y: 2 * center.y.units,
+      length: length.units,
+      width: width.units,
+      direction,
+    }
+  }
 }
 
-fn Footprint.overlaps_along_own_sides(self, other: Footprint) -> Bool {
-  :turned(Turned { direction, .. }) = self else return true
-  overlap_along(self, other, direction) and overlap_along(self, other, direction.across())
+fn overlap_deeply(a: Footprint, b: Footprint) -> Bool {
+  if a.small() is some(one) and b.small() is some(other) and one.overlaps(other) is some(answer) {
+    return answer
+  }
+
+  a.rectangle().overlaps(b.rectangle())
 }
 
 pub fn Footprint.overlaps(self, other: Footprint) -> Bool {
-  if self is :edges(a) and other is :edges(b) { return a.overlaps(b) }
-
-  // The shortest slide that parts two rectangles runs along a side of one of them.
-  overlap_along(self, other, x_axis)
-    and overlap_along(self, other, y_axis)
-    and @overlaps_along_own_sides(other)
-    and other.overlaps_along_own_sides(self)
+  if self is :edges(a) and other is :edges(b) { a.overlaps(b) } else { overlap_deeply(self, other) }
 }

@@ -1,3 +1,4 @@
+import ./direction { Direction }
 import ./edges { Extent, Millimeters }
 import ./turned { Center }
 
@@ -71,4 +72,20 @@ test "that holds against edges that are as far out, or as close together, as the
   // The corner of a quarter of the floor meets their side at (-5, 8.6603).
   expect not collide(jaws(0, 0, 30.0), between((lowest, -5), (8.66, highest)))
   expect collide(jaws(0, 0, 30.0), between((lowest, -5), (8.648, highest)))
+}
+
+test "the estimate changes no answer, as the largest jaws slide out of an overlap" {
+  big = jaws(0, 0, 30.0, length: 10_000, width: 10_000)
+  var overlapping = 0, unsettled = 0
+  for thousandths in 11_546_955..=11_547_005 {
+    other = jaws(Millimeters.units(thousandths), 0, 120.0, 10_000, 10_000)
+    expect collide(big, other) == big.rectangle().overlaps(other.rectangle())
+    if collide(big, other) { overlapping += 1 }
+    if big.small() is some(a) and other.small() is some(b) and a.overlaps(b) is none {
+      unsettled += 1
+    }
+  }
+
+  // The depth falls from 0.0436 mm to 0.0003 mm, and two of those are within 0.0005 mm of the line.
+  expect overlapping == 44 and unsettled == 2
 }
