@@ -277,6 +277,168 @@ test "scores that differ by less than a thousandth aren't equal" with scenarios 
   })
 }
 
+// A grasp that one arm reaches, with its footprint as it's written.
+fn grasp_for(arm: Arm, object: Str, score: F64, footprint: Str) -> Text {
+  "\{\"object\":\"{object}\",\"score\":{score},\"reach\":[\"{arm}\"],\"footprint\":{footprint}}"
+}
+
+fn frame_of(grasps: [Text]) -> Text { `{"grasps":[` + grasps.join(",") + "]}\n" }
+
+// A frame with a bolt that only left reaches and a nut that only right does, by their footprints.
+fn pair(bolt: Str, nut: Str) -> Text {
+  frame_of([grasp_for(:left, "bolt", 0.9, bolt), grasp_for(:right, "nut", 0.8, nut)])
+}
+
+fn jaws(
+  x: Str,
+  angle: Str,
+  unit: Str = "degrees",
+  size: (Int, Int) = (90, 20),
+  y: Str = "0",
+) -> Text {
+  "\{\"center\":\{\"x\":{x},\"y\":{y}},\"length\":{size.0},\"width\":{size.1},\"{unit}\":{angle}}"
+}
+
+fn between(x: (Str, Str), y: (Str, Str)) -> Text {
+  "\{\"x\":\{\"from\":{x.0},\"to\":{x.1}},\"y\":\{\"from\":{y.0},\"to\":{y.1}}}"
+}
+
+// What's printed for such a frame, by which arms pick.
+table Winner | lines: Str {
+  both       | "  left picked with grasp 1 (bolt)\n  right picked with grasp 2 (nut)"
+  left       | left_voids_the_nut
+  right      | right_voids_the_bolt
+}
+
+const left_voids_the_nut = """
+    left picked with grasp 1 (bolt)
+    right picked nothing
+      avoided a collision: it wanted grasp 2 (nut) while left held grasp 1 (bolt)
+      lost to left: grasp 2 (nut)
+  """
+
+const right_voids_the_bolt = """
+    left picked nothing
+      avoided a collision: it wanted grasp 1 (bolt) while right held grasp 2 (nut)
+      lost to right: grasp 1 (bolt)
+    right picked with grasp 2 (nut)
+  """
+
+fn report_of(winners: [Winner]) -> CommandResult {
+  var stdout = ""
+  for index, winner in winners { stdout.add("frame {index + 1}\n{winner.lines}\n") }
+  stdout.add("total for {winners.size} frames\n")
+  for arm in Arm.all {
+    losses = winners.count(winner => winner.name == arm.other().name)
+    stdout.add("  {arm}: {(winners.size - losses).with_noun("pick", "picks")}, 0 failed picks, ")
+    stdout.add("{losses.with_noun("collision", "collisions")} avoided, ")
+    stdout.add("{losses.with_noun("grasp", "grasps")} lost\n")
+  }
+
+  CommandResult { stdout }
+}
+
+fn beside_across_and_touching() -> Text {
+  pair(jaws("0", "45"), jaws("40", "45"))
+    + pair(jaws("0", "45"), jaws("0", "-45"))
+    + pair(jaws("0", "90"), jaws("20", "-90"))
+}
+
+test "turned jaws conflict if they cross, but not if they lie side by side" with scenarios {
+  with_tool(() => {
+    scenarios.write_file("bin.jsonl", beside_across_and_touching())
+    expect run_command("bin.jsonl") == report_of([:both, :right, :both])
+  })
+}
+
+test "an angle runs from the x axis toward the y axis, in degrees or radians" with scenarios {
+  bolts: List<Text> = [
+    jaws("0", "30"),
+    jaws("0", "-30"),
+    jaws("0", "0.5235987755982988", "radians"),
+    jaws("0", "210"),
+    jaws("0", "120", size: (20, 90)),
+    jaws("0", "-0.5235987755982988", "radians"),
+  ]
+  input = bolts.map(bolt => pair(bolt, between(("25", "35"), ("15", "25")))).join("")
+  with_tool(() => {
+    expect run_command("", input: input) == report_of([:left, :both, :left, :right, :left, :both])
+  })
+}
+
+test "noise costs no grasp, and an overlap of 0.012 mm does" with scenarios {
+  input = pair(jaws("0", "30"), jaws("40", "30"))
+    + pair(jaws("0", "30"), jaws("39.976", "30"))
+    + pair(jaws("0", "30"), jaws("39.999", "30"))
+    + pair(
+      jaws("6.123233995736766e-17", "1.5707963267948966", "radians"),
+      between(("9.999999999999998", "50"), ("-45", "45")),
+    )
+    + pair(jaws("0", "360"), between(("44.988", "80"), ("-10", "10")))
+  with_tool(() => {
+    expect run_command("", input: input) == report_of([:both, :right, :both, :both, :left])
+  })
+}
+
+test "turned jaws are judged against footprints of any size" with scenarios {
+  all = ("-9000000000000000", "9000000000000000")
+  input = pair(jaws("100000", "-360", size: (10_000, 1), y: "-100000"), between(all, all))
+    + pair(jaws("0", "45", size: (1, 1)), between(all, ("0", "0.001")))
+    + pair(jaws("0", "30"), between(("44", all.1), all))
+    + pair(jaws("0", "6.2832", "radians", (10_000, 10_000)), jaws("0", "17", size: (1, 1)))
+  with_tool(() => {
+    expect run_command("", input: input) == report_of([:left, :right, :both, :right])
+  })
+}
+
+test "a release revives turned jaws, and those on one object are still rivals" with scenarios {
+  first = frame_of([
+    grasp_for(:left, "gear", 0.9, jaws("0", "45") + `,"pick_fails":true`),
+    grasp_for(:right, "nut", 0.8, jaws("10", "135")),
+    grasp_for(:left, "gear", 0.5, jaws("10", "0")),
+    grasp_for(:left, "gear", 0.4, jaws("50", "135")),
+  ])
+  second = frame_of([
+    grasp_for(:left, "bolt", 0.9, jaws("0", "45")),
+    grasp_for(:left, "bolt", 0.8, jaws("200", "10")),
+    grasp_for(:left, "washer", 0.7, jaws("-40", "45")),
+  ]).replace(`"reach":["left"],`, "")
+  stdout = """
+    frame 1
+      left failed with grasp 1 (gear)
+      left picked with grasp 4 (gear)
+        avoided a collision: it wanted grasp 3 (gear) while right held grasp 2 (nut)
+        lost to right: grasp 3 (gear)
+      right picked with grasp 2 (nut)
+        avoided a collision: it wanted grasp 2 (nut) while left held grasp 1 (gear)
+    frame 2
+      left picked with grasp 3 (washer)
+        avoided a collision: it wanted grasp 1 (bolt) while right held grasp 1 (bolt)
+        lost to right: grasp 1 (bolt), grasp 2 (bolt)
+      right picked with grasp 1 (bolt)
+    total for 2 frames
+      left: 2 picks, 1 failed pick, 2 collisions avoided, 3 grasps lost
+      right: 2 picks, 0 failed picks, 1 collision avoided, 0 grasps lost
+
+    """
+  with_tool(() => {
+    expect run_command("", input: first + second) == CommandResult { stdout }
+  })
+}
+
+test "turned jaws with two angles make a bad frame" with scenarios {
+  input = pair(jaws("0", "45"), jaws("40", "45"))
+    + frame_of([grasp_for(:left, "bolt", 0.9, jaws("0", `30,"radians":0.5236`))])
+  reason = `"grasps[0].footprint": must have exactly one of degrees and radians`
+  with_tool(() => {
+    expect run_command("", input: input) == CommandResult {
+      exit_code: 1,
+      stdout: "frame 1\n{Winner.both.lines}\n",
+      stderr: "grasp-claims: line 2: {reason}\n",
+    }
+  })
+}
+
 // The indexes of the grasps that a line of the report names.
 fn grasps_named(line: Str) -> List<Size> {
   line.words().filter_map(word => Size.of((try word.to_int()) - 1))

@@ -1,0 +1,111 @@
+// A slow model of an overlap's depth, by the numbers as written. It works on corners in floats, and
+// shares no logic with the program.
+import random
+import ./footprint { Footprint }
+import ./recording
+
+data Point { x: F64, y: F64 }
+type Form = edges | degrees | radians
+data Jaws { form: Form, center: Point, length: F64, width: F64, degrees: F64 }
+
+fn Jaws.corners(self) -> List<Point> {
+  angle = @degrees.to_radians()
+  [(1.0, 1.0), (1.0, -1.0), (-1.0, 1.0), (-1.0, -1.0)].map(((ahead, aside)) => Point {
+    x: @center.x + (ahead * @length * angle.cos() - aside * @width * angle.sin()) / 2.0,
+    y: @center.y + (ahead * @length * angle.sin() + aside * @width * angle.cos()) / 2.0,
+  })
+}
+
+fn Jaws.written(self) -> Text {
+  (x, y) = (@center.x, @center.y)
+  size = "\"center\":\{\"x\":{x},\"y\":{y}},\"length\":{@length},\"width\":{@width}"
+  match @form {
+    :edges => "\{\"x\":{extent(x, @length)},\"y\":{extent(y, @width)}}"
+    :degrees => "\{{size},\"degrees\":{@degrees}}"
+    :radians => "\{{size},\"radians\":{@degrees.to_radians()}}"
+  }
+}
+
+fn extent(middle: F64, size: F64) -> Text {
+  "\{\"from\":{middle - size / 2.0},\"to\":{middle + size / 2.0}}"
+}
+
+// What the program makes of it.
+fn Jaws.read(self) -> Footprint {
+  line = `{"grasps":[{"object":"bolt","score":1,"footprint":` + @written() + "}]}"
+  recording.parse_frame(line)[0].footprint
+}
+
+// The slides that leave them touching or overlapping fill a polygon, whose corners are among these
+// differences. The depth is the distance to its nearest side, and is below 0 if they lie apart.
+fn depth(a: Jaws, b: Jaws) -> F64 {
+  slides = a.corners().flat_map(p => b.corners().map(q => Point { x: p.x - q.x, y: p.y - q.y }))
+  var shortest = F64.infinity()
+  for from in slides {
+    for to in slides {
+      size = (to.x - from.x).hypot(to.y - from.y)
+      if size < 1e-6 { continue }
+      var furthest = -F64.infinity()
+      for slide in slides {
+        furthest = max(furthest, (slide.x * (to.y - from.y) - slide.y * (to.x - from.x)) / size)
+      }
+
+      shortest = min(shortest, furthest)
+    }
+  }
+
+  shortest
+}
+
+// Slides `b` from the center of `a` along the heading, until the depth is down to `wanted`. Returns
+// it just before that point, and just after.
+fn slide_out(a: Jaws, b: Jaws, heading: F64, wanted: F64) -> (Jaws, Jaws) {
+  var deeper = Jaws { ..b, center: a.center }, shallower = b, step = 16_384.0
+  while step > 1e-6 {
+    center = Point {
+      x: deeper.center.x + step * heading.cos(),
+      y: deeper.center.y + step * heading.sin(),
+    }
+
+    moved = Jaws { ..b, center }
+    if depth(a, moved) > wanted { deeper = moved } else { shallower = moved }
+    step /= 2.0
+  }
+
+  (deeper, shallower)
+}
+
+// Sizes are spread evenly over their orders of magnitude. Right angles are common, and so are
+// angles that just miss one.
+fn random_jaws(edit rng: random.Rng, form: Form) -> Jaws {
+  least = if form is :edges { 0.002 } else { 1.0 }
+  square = F64(rng.below(7) - 3) * 90.0
+  degrees = match rng.below(3) {
+    _ if form is :edges => 0.0
+    0 => square
+    1 => square + (rng.float() - 0.5) * 10.0.pow(-6.0 * rng.float())
+    else => 720.0 * rng.float() - 360.0
+  }
+
+  Jaws {
+    form,
+    center: Point { x: 160_000.0 * (rng.float() - 0.5), y: 160_000.0 * (rng.float() - 0.5) },
+    length: least * (10_000.0 / least).pow(rng.float()),
+    width: least * (10_000.0 / least).pow(rng.float()),
+    degrees,
+  }
+}
+
+fn overlap(a: Jaws, b: Jaws) -> Bool {
+  expect a.read().overlaps(b.read()) == b.read().overlaps(a.read())
+  a.read().overlaps(b.read())
+}
+
+test "as written, a depth of 0.001 mm is no overlap, and one of just over 0.01 mm is" (seed: u64) {
+  var rng = random.new(seed)
+  a = random_jaws(edit rng, if rng.below(2) == 0 { :degrees } else { :radians })
+  b = random_jaws(edit rng, Form.all[rng.below(3)])
+  heading = 6.3 * rng.float()
+  expect overlap(a, slide_out(a, b, heading, 0.01).0)
+  expect not overlap(a, slide_out(a, b, heading, 0.001).1)
+}
