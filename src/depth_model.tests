@@ -96,16 +96,44 @@ fn random_jaws(edit rng: random.Rng, form: Form) -> Jaws {
   }
 }
 
-fn overlap(a: Jaws, b: Jaws) -> Bool {
-  expect a.read().overlaps(b.read()) == b.read().overlaps(a.read())
-  a.read().overlaps(b.read())
-}
-
-test "as written, a depth of 0.001 mm is no overlap, and one of just over 0.01 mm is" (seed: u64) {
+// A pair of which at least one is turned, and a heading to slide the second along.
+fn random_pair(seed: u64) -> (Jaws, Jaws, F64) {
   var rng = random.new(seed)
   a = random_jaws(edit rng, if rng.below(2) == 0 { :degrees } else { :radians })
   b = random_jaws(edit rng, Form.all[rng.below(3)])
-  heading = 6.3 * rng.float()
-  expect overlap(a, slide_out(a, b, heading, 0.01).0)
-  expect not overlap(a, slide_out(a, b, heading, 0.001).1)
+  (a, b, 6.3 * rng.float())
+}
+
+fn overlap(a: Footprint, b: Footprint) -> Bool {
+  expect a.overlaps(b) == b.overlaps(a)
+  a.overlaps(b)
+}
+
+test "as written, a depth of 0.001 mm is no overlap, and one of just over 0.01 mm is" (seed: u64) {
+  (a, b, heading) = random_pair(seed)
+  expect overlap(a.read(), slide_out(a, b, heading, 0.01).0.read())
+  expect not overlap(a.read(), slide_out(a, b, heading, 0.001).1.read())
+}
+
+fn Jaws.boxed(self) -> Jaws {
+  corners = @corners()
+  length = 2.0 * (corners.map(corner => corner.x - @center.x).max() else panic("it has corners"))
+  width = 2.0 * (corners.map(corner => corner.y - @center.y).max() else panic("it has corners"))
+  Jaws { ..self, length, width, degrees: 0.0 }
+}
+
+test "the same depths apply to their bounding boxes" (seed: u64) {
+  (a, b, heading) = random_pair(seed)
+  deep = Jaws { ..b, center: slide_out(a.boxed(), b.boxed(), heading, 0.01).0.center }
+  shallow = Jaws { ..b, center: slide_out(a.boxed(), b.boxed(), heading, 0.001).1.center }
+  expect overlap(a.read().as_box(), deep.read().as_box())
+  expect not overlap(a.read().as_box(), shallow.read().as_box())
+}
+
+test "where either answer will do, jaws that overlap have boxes that do" (seed: u64) {
+  (a, b, heading) = random_pair(seed)
+  for wanted in [0.0055, 0.0065] {
+    other = slide_out(a, b, heading, wanted).0.read()
+    if overlap(a.read(), other) { expect overlap(a.read().as_box(), other.as_box()) }
+  }
 }

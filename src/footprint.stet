@@ -7,13 +7,16 @@ import ./estimate { Small, max_thousandths }
 import ./rectangle { Rectangle }
 import ./turned { Recorded, Turned, field_names }
 
-pub type Footprint = edges(Edges) | turned(Turned)
+pub type Footprint =
+  | edges(Edges)
+  | turned(Turned)
+  | boxed(Edges)  // the bounding box of turned jaws, which is still judged by depth
 
 // Each form has its own reader, so that an error only speaks of that form's fields.
 pub Footprint is Json {
   fn put_to(self, edit out: json.Out, depth: format.Levels) {
     match self {
-      :edges(edges) => edges.put_to(edit out, depth)
+      :edges(edges) | :boxed(edges) => edges.put_to(edit out, depth)
       :turned(jaws) => jaws.recorded().put_to(edit out, depth)
     }
   }
@@ -43,9 +46,14 @@ fn is_turned_next(take input: json.In) -> Bool? {
   is_turned
 }
 
+// What it counts as with --bounding-boxes.
+pub fn Footprint.as_box(self) -> Footprint {
+  if self is :turned(jaws) { :boxed(jaws.bounding_box()) } else { self }
+}
+
 fn Footprint.rectangle(self) -> Rectangle {
   match self {
-    :edges(Edges { x, y }) => Rectangle {
+    :edges(Edges { x, y }) | :boxed(Edges { x, y }) => Rectangle {
       twice_x: i128(x.to.units) + x.from.units,
       twice_y: i128(y.to.units) + y.from.units,
       length: i128(x.to.units) - x.from.units,
@@ -65,7 +73,7 @@ fn Footprint.rectangle(self) -> Rectangle {
 // The same rectangle, or none if an edge is too far out.
 inline fn Footprint.small(self) -> Small? {
   match self {
-    :edges(Edges { x, y }) => {
+    :edges(Edges { x, y }) | :boxed(Edges { x, y }) => {
       if min(x.from.units, y.from.units) < -max_thousandths { return none }
       if max(x.to.units, y.to.units) > max_thousandths { return none }
       Small {

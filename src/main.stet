@@ -1,4 +1,4 @@
-// grasp-claims [RECORDING]
+// grasp-claims [--bounding-boxes] [RECORDING]
 import cli
 import io
 import json
@@ -11,6 +11,7 @@ import ./report { Report }
 // the collisions that it avoided and the grasps that it lost to the other arm.
 data Options {
   recording: cli.File?,  // one frame of JSON on each line; standard input if there's none
+  bounding_boxes: Bool,  // count each footprint that's given by its center as its bounding box
 }
 
 Options is cli.Cli { recording as "RECORDING" }
@@ -22,14 +23,18 @@ fn print(text: Str) {
 }
 
 // Prints each frame as it's replayed, so a recording may be longer than memory would hold.
-fn replay_all(file: cli.File?) {
+fn replay_all(options: Options) {
   var report = Report(), line_number = 0
-  io.reader_or_stdin(file?.path()).each_line(line => {
+  io.reader_or_stdin(options.recording?.path()).each_line(line => {
     line_number += 1
     if line.trim().is_empty() { return }
 
-    grasps = recording.parse_frame(line) catch json.Error(e) {
+    var grasps = recording.parse_frame(line) catch json.Error(e) {
       fail Failure.bad_frame(line_number, e.public_message())
+    }
+
+    if options.bounding_boxes {
+      for edit grasp in grasps { grasp.footprint = grasp.footprint.as_box() }
     }
 
     starter = planner.starter_of(report.frames + 1)
@@ -41,7 +46,7 @@ fn replay_all(file: cli.File?) {
 
 fn main() -> u8 {
   options = cli.read<Options>("grasp-claims") catch e { return cli.report(e) }
-  replay_all(options.recording) catch e {
+  replay_all(options) catch e {
     return match e {
       Failure(:bad_frame(line_number, reason)) =>
         io.report(1, "grasp-claims: line {line_number}: {system.unquoted_line(reason)}")

@@ -439,6 +439,37 @@ test "turned jaws with two angles make a bad frame" with scenarios {
   })
 }
 
+test "with --bounding-boxes, turned jaws that lie side by side conflict too" with scenarios {
+  input = beside_across_and_touching()
+  with_tool(() => {
+    scenarios.write_file("bin.jsonl", input)
+    expect run_command("--bounding-boxes bin.jsonl") == report_of([:left, :right, :both])
+    expect run_command("--bounding-boxes", input: input) == report_of([:left, :right, :both])
+  })
+}
+
+test "the option leaves edges exact, and still judges a box by depth" with scenarios {
+  nut = between(("44.999", "80"), ("-10", "10"))
+  input = pair(between(("-45", "45"), ("-10", "10")), nut) + pair(jaws("0", "0"), nut)
+  with_tool(() => {
+    expect run_command(each("", "--bounding-boxes"), input: input) == report_of([:left, :both])
+  })
+}
+
+test "the option refuses the same frames, whatever the size of their boxes" with scenarios {
+  option = each("", "--bounding-boxes")
+  largest = jaws("100000", "45", size: (10_000, 10_000), y: "-100000")
+  in_meters = `{"center":{"x":0.12,"y":0.06},"length":90,"width":0.02,"degrees":30}`
+  with_tool(() => {
+    expect run_command(option, input: pair(largest, largest).repeat(2))
+      == report_of([:left, :right])
+    expect run_command(option, input: pair(jaws("0", "30"), in_meters)) == CommandResult {
+      exit_code: 1,
+      stderr: "grasp-claims: line 1: \"grasps[1].footprint.width\": must be 1 to 10,000\n",
+    }
+  })
+}
+
 // The indexes of the grasps that a line of the report names.
 fn grasps_named(line: Str) -> List<Size> {
   line.words().filter_map(word => Size.of((try word.to_int()) - 1))

@@ -9,8 +9,8 @@ pub type Span = i128 where 0 < it <= 1 << 64
 pub data Rectangle { twice_x: Sum, twice_y: Sum, length: Span, width: Span, direction: Direction }
 
 // An overlap has to be deeper than this many thousandths of a millimeter. Rounding the numbers as
-// written moves a depth by less than 2.2 of those, so a depth of 1 never counts, and one of 10
-// always does.
+// written moves a depth by less than 2.2 of those, and rounding bounding boxes outward adds less
+// than 2. So a depth of 1 never counts, and one of 10 always does.
 pub const tolerance = 6
 
 // Half the length of its shadow on the line. A thousandth counts as `2 * unit * unit`.
@@ -25,7 +25,8 @@ fn overlap_along(a: Rectangle, b: Rectangle, line: Direction) -> Bool {
   a.radius_along(line) + b.radius_along(line) - apart > i128(2 * tolerance * unit) * unit
 }
 
-// The shortest slide that parts two rectangles runs along a side of one of them.
+// The shortest slide that parts two rectangles runs along a side of one of them. Trying the bin's
+// axes too makes sure that their bounding boxes overlap if they do, even right at the tolerance.
 pub fn Rectangle.overlaps(self, other: Rectangle) -> Bool {
   overlap_along(self, other, x_axis)
     and overlap_along(self, other, y_axis)

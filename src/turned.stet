@@ -1,7 +1,7 @@
 // A footprint that's given by its center, its size and an angle.
 import json { Json }
-import ./direction { Direction }
-import ./edges { Millimeters }
+import ./direction { Direction, unit }
+import ./edges { Edges, Extent, Millimeters }
 
 pub type Coordinate = Millimeters where -100_000 <= it <= 100_000, "must be -100,000 to 100,000"
 pub type Side = Millimeters where 1 <= it <= 10_000, "must be 1 to 10,000"
@@ -9,6 +9,20 @@ pub data Center { x: Coordinate, y: Coordinate }
 
 // Its length runs along its direction.
 pub data Turned { center: Center, length: Side, width: Side, direction: Direction }
+
+// The smallest rectangle along the bin's axes that holds it, and has its edges on thousandths.
+pub fn Turned.bounding_box(self) -> Edges {
+  (cosine, sine) = (@direction.x.abs(), @direction.y.abs())
+  Edges {
+    x: around(@center.x, (@length.units * cosine + @width.units * sine).ceil_div(2 * unit)),
+    y: around(@center.y, (@length.units * sine + @width.units * cosine).ceil_div(2 * unit)),
+  }
+}
+
+fn around(middle: Millimeters, thousandths: Int) -> Extent {
+  reach = Millimeters.units(thousandths)
+  Extent { from: middle - reach, to: middle + reach }
+}
 
 pub type Degrees = F64 where -360.0 <= it <= 360.0, "must be -360 to 360"
 pub type Radians = F64 where -6.2832 <= it <= 6.2832, "must be -6.2832 to 6.2832"
