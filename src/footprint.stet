@@ -2,9 +2,9 @@
 import format
 import json { Json }
 import ./direction { x_axis }
-import ./edges { Edges }
-import ./estimate { Small, max_thousandths }
-import ./rectangle { Rectangle }
+import ./edges { Edges, share_area }
+import ./estimate { Small, max_thousandths, widened }
+import ./rectangle { Rectangle, is_deep_every_way }
 import ./turned { Recorded, Turned, field_names }
 
 pub type Footprint =
@@ -17,7 +17,7 @@ pub Footprint is Json {
   fn put_to(self, edit out: json.Out, depth: format.Levels) {
     match self {
       :edges(edges) | :boxed(edges) => edges.put_to(edit out, depth)
-      :turned(jaws) => jaws.recorded().put_to(edit out, depth)
+      :turned(jaws) => jaws.written().put_to(edit out, depth)
     }
   }
 
@@ -51,7 +51,7 @@ pub fn Footprint.as_box(self) -> Footprint {
   if self is :turned(jaws) { :boxed(jaws.bounding_box()) } else { self }
 }
 
-fn Footprint.rectangle(self) -> Rectangle {
+pub fn Footprint.rectangle(self) -> Rectangle {
   match self {
     :edges(Edges { x, y }) | :boxed(Edges { x, y }) => Rectangle {
       twice_x: i128(x.to.units) + x.from.units,
@@ -72,6 +72,8 @@ fn Footprint.rectangle(self) -> Rectangle {
 
 // The same rectangle, or none if an edge is too far out.
 inline fn Footprint.small(self) -> Small? {
+  claim if result is some(small) { widened(small) == @rectangle() }
+
   match self {
     :edges(Edges { x, y }) | :boxed(Edges { x, y }) => {
       if min(x.from.units, y.from.units) < -max_thousandths { return none }
@@ -95,6 +97,8 @@ inline fn Footprint.small(self) -> Small? {
 }
 
 fn overlap_deeply(a: Footprint, b: Footprint) -> Bool {
+  claim result == is_deep_every_way(a.rectangle(), b.rectangle())
+
   if a.small() is some(one) and b.small() is some(other) and one.overlaps(other) is some(answer) {
     return answer
   }
@@ -102,6 +106,16 @@ fn overlap_deeply(a: Footprint, b: Footprint) -> Bool {
   a.rectangle().overlaps(b.rectangle())
 }
 
+pub spec fn overlap(a: Footprint, b: Footprint) -> Bool {
+  opaque
+  if a is :edges(one) and b is :edges(other) { return share_area(one, other) }
+  is_deep_every_way(a.rectangle(), b.rectangle())
+}
+
 pub fn Footprint.overlaps(self, other: Footprint) -> Bool {
+  claim never panics
+  claim result == overlap(self, other)
+  claim result == overlap(other, self)
+
   if self is :edges(a) and other is :edges(b) { a.overlaps(b) } else { overlap_deeply(self, other) }
 }

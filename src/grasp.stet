@@ -1,6 +1,6 @@
 // A candidate grasp, and when two of them are rivals.
 import json { Json }
-import ./footprint { Footprint }
+import ./footprint { Footprint, overlap }
 
 pub type Arm = left | right
 
@@ -28,7 +28,7 @@ pub data Grasp is Json {
 }
 
 pub spec fn are_rivals(a: Grasp, b: Grasp) -> Bool {
-  a.object == b.object or a.footprint.overlaps(b.footprint)
+  a.object == b.object or overlap(a.footprint, b.footprint)
 }
 
 pub fn Grasp.conflicts_with(self, other: Grasp) -> Bool {

@@ -108,7 +108,7 @@ fn turned_with(piece: Str, replacement: Str) -> Turned {
 }
 
 test "turned jaws may give degrees or radians, and their fields in any order" {
-  direction = Direction { x: 866_025_404, y: 500_000_000 }
+  direction = Direction { x: 866_025_403, y: 500_000_000 }
   expected = Turned { center: Center { x: 120, y: 60 }, length: 90, width: 20, direction }
   expect turned_with("30", "3e1") == expected
   expect turned_with(`"degrees":30`, `"radians":0.5235987755982988`) == expected

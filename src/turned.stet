@@ -14,13 +14,16 @@ pub data Turned { center: Center, length: Side, width: Side, direction: Directio
 pub fn Turned.bounding_box(self) -> Edges {
   (cosine, sine) = (@direction.x.abs(), @direction.y.abs())
   Edges {
-    x: around(@center.x, (@length.units * cosine + @width.units * sine).ceil_div(2 * unit)),
-    y: around(@center.y, (@length.units * sine + @width.units * cosine).ceil_div(2 * unit)),
+    x: around(@center.x, @length.units * cosine + @width.units * sine),
+    y: around(@center.y, @length.units * sine + @width.units * cosine),
   }
 }
 
-fn around(middle: Millimeters, thousandths: Int) -> Extent {
-  reach = Millimeters.units(thousandths)
+// The size is in thousandths, times `unit`.
+fn around(middle: Coordinate, size: Int) -> Extent {
+  require 0 < size <= 20_000_000 * unit
+
+  reach = Millimeters.units(size.ceil_div(2 * unit))
   Extent { from: middle - reach, to: middle + reach }
 }
 
@@ -41,11 +44,19 @@ pub Recorded is Json { null_is_none = false }
 pub const field_names: List<Text> = ["center", "length", "width", "degrees", "radians"]
 
 pub fn Recorded.turned(self) -> Turned {
-  radians = @degrees?.to_radians() else @radians else panic("it has an angle")
+  radians = match (@degrees, @radians) {
+    (some(degrees), _) => degrees.to_radians()
+    (_, some(given)) => given
+    else => panic("it has an angle")
+  }
+
   Turned { center: @center, length: @length, width: @width, direction: Direction.at(radians) }
 }
 
-pub fn Turned.recorded(self) -> Recorded {
+// How turned jaws are written out. A proof can't show that `atan2` keeps within Radians.
+pub data Written is Json { center: Center, length: Side, width: Side, radians: F64 }
+
+pub fn Turned.written(self) -> Written {
   radians = F64(@direction.y).atan2(F64(@direction.x))
-  Recorded { center: @center, length: @length, width: @width, radians }
+  Written { center: @center, length: @length, width: @width, radians }
 }
