@@ -45,9 +45,7 @@ proof fn some_side_faces(r: Rectangle, line: Vector) {
 
   spec side = vector(r.direction)
   product_of_dots(side, side, line)
-  prove dot(line, line) > 0
   prove dot(side, side) * dot(line, line) > 0
-  prove dot(side, line) != 0 or dot(across(side), line) != 0
 }
 
 spec fn tip(shape: Shape) -> Vector {
@@ -69,8 +67,6 @@ proof fn along_both(point: Vector, first: Vector, second: Vector, line: Vector) 
 
   prove dot(first, second) * dot(point, line)
     == dot(first, line) * dot(point, second) + dot(across(second), line) * dot(point, across(first))
-  prove dot(first, line) * dot(point, second) > 0
-  prove dot(across(second), line) * dot(point, across(first)) >= 0
 }
 
 spec fn total(offset: Vector, a: Shape, b: Shape, line: Vector) -> Int {
@@ -86,8 +82,6 @@ proof fn between_two_sides(offset: Vector, a: Shape, b: Shape, line: Vector) {
 
   product_of_dots(a.side, b.side, line)
   prove dot(a.side, b.side) * dot(line, line) > 0
-  prove dot(line, line) >= 0
-  prove dot(a.side, b.side) > 0
   tip_reaches_furthest(a, line)
   tip_reaches_furthest(b, line)
   tip_reaches_furthest(a, b.side)
@@ -103,7 +97,6 @@ proof fn short_slide_keeps_overlap(a: Rectangle, b: Rectangle, slide: Vector, si
   claim overrun(a, b, slide, side) > 0
 
   product_of_dots(slide, slide, side)
-  prove dot(slide, slide) * dot(side, side) <= 144 * unit * unit * unit * unit
   prove dot(slide, side) * dot(slide, side) <= 144 * unit * unit * unit * unit
   prove dot(slide, side) >= -12 * unit * unit
 }
@@ -132,7 +125,7 @@ proof fn total_is_overrun(a: Rectangle, b: Rectangle, slide: Vector, line: Vecto
     == overrun(a, b, slide, other)
 
   facing_keeps_reach(a, line, other)
-  facing_keeps_reach(b, line, other)
+  facing_keeps_reach(b, line, other)  // The same goes for both.
 }
 
 proof fn four_sides_are_enough(a: Rectangle, b: Rectangle, slide: Vector, line: Vector) {
@@ -143,7 +136,7 @@ proof fn four_sides_are_enough(a: Rectangle, b: Rectangle, slide: Vector, line: 
   spec one = facing(a, line)
   spec other = facing(b, line)
   some_side_faces(a, line)
-  some_side_faces(b, line)
+  some_side_faces(b, line)  // The same goes for both.
   facing_sides_are_deep(a, b, a, line)
   facing_sides_are_deep(a, b, b, line)
   total_is_overrun(a, b, slide, line, line)

@@ -19,13 +19,6 @@ proof fn corner_along(footprint: Footprint, corner: Corner, line: Vector) {
       + (if corner.is_left { left } else { -left })
 }
 
-proof fn scaling_keeps_sign(size: Int, factor: Int) {
-  require size > 0
-
-  claim size * magnitude(factor) == magnitude(size * factor)
-  claim (size * factor >= 0) == (factor >= 0)
-}
-
 proof fn corners_span_the_shadow(footprint: Footprint, line: Vector) {
   spec r = footprint.rectangle()
   spec furthest = Corner {
@@ -41,8 +34,6 @@ proof fn corners_span_the_shadow(footprint: Footprint, line: Vector) {
   claim dot(position(footprint, furthest), line) == middle(r, line) + radius(r, line)
   claim dot(position(footprint, nearest), line) == middle(r, line) - radius(r, line)
 
-  scaling_keeps_sign(r.length, dot(vector(r.direction), line))
-  scaling_keeps_sign(r.width, dot(across(vector(r.direction)), line))
   corner_along(footprint, furthest, line)
   corner_along(footprint, nearest, line)
   prove every corner: Corner {
