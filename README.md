@@ -51,7 +51,7 @@ Each line is one frame, `{"grasps":[…]}`, and each grasp in it looks like this
 |-|-|
 | `object` | The object's name, which no other object in the frame has. It's compared exactly, so `bolt` and `Bolt` are two objects |
 | `score` | Higher is better. Of equals, the one that's listed first is better |
-| `footprint` | The open jaws' rectangle, in millimeters |
+| `footprint` | The open jaws' rectangle, in millimeters, by its edges or [by its center](#turned-jaws) |
 | `reach` | The arms that can reach it, such as `["left"]`. Both, if it's left out |
 | `pick_fails` | `true` if a pick with it fails. It succeeds, if this is left out |
 
@@ -61,13 +61,70 @@ rounded to the nearest 0.001 mm, going by its digits as written. An exact half g
 end at 10.000000000000002 only touch jaws that begin at 9.999999999999998, and a footprint that has
 no area once it's rounded is refused. Scores aren't rounded.
 
+### Turned jaws
+
+A footprint may instead be a rectangle around its center. One frame may have both forms.
+
+    "footprint":{"center":{"x":120,"y":60},"length":90,"width":20,"degrees":30}
+
+| Field | Meaning | Limits, which are allowed |
+|-|-|-|
+| `center` | Its `x` and `y` | -100,000 to 100,000 |
+| `length` | Its size along the angle | 1 to 10,000 |
+| `width` | Its size across the angle, which may exceed the length | 1 to 10,000 |
+| `degrees` | The angle, from the x axis toward the y axis | -360 to 360 |
+| `radians` | The same, in place of `degrees`. There must be exactly one of the two | -6.2832 to 6.2832 |
+
+The center, length and width are rounded as edges are, and the limits apply once they are. A value
+outside its limits, a missing or unknown field, or a mix of the two forms makes a bad frame.
+
+Two footprints that are given by edges overlap if they share any interior area. When either is given
+by its center, whatever its angle, what counts is the overlap's depth: the shortest distance that
+one must slide, in any direction, to leave them only touching. By the numbers as written:
+
+- If they lie apart, touch, or overlap by 0.001 mm or less, they don't overlap.
+- If the depth is more than 0.01 mm, they overlap.
+- In between it may go either way, but a pair always gets the same answer.
+
+### Comparing boxes
+
+With `--bounding-boxes`, each footprint that's given by its center counts as the smallest rectangle
+along the bin's axes that holds it, and those depths apply to that rectangle. The option changes
+neither which frames are refused nor anything about footprints that are given by edges. In
+samples/turned.jsonl, two pairs of jaws lie side by side at 45 degrees:
+
+    $ tmp/main samples/turned.jsonl
+    frame 1
+      left picked with grasp 1 (bolt)
+      right picked with grasp 2 (nut)
+    total for 1 frame
+      left: 1 pick, 0 failed picks, 0 collisions avoided, 0 grasps lost
+      right: 1 pick, 0 failed picks, 0 collisions avoided, 0 grasps lost
+
+    $ tmp/main --bounding-boxes samples/turned.jsonl
+    frame 1
+      left picked with grasp 1 (bolt)
+      right picked nothing
+        avoided a collision: it wanted grasp 2 (nut) while left held grasp 1 (bolt)
+        lost to left: grasp 2 (nut)
+    total for 1 frame
+      left: 1 pick, 0 failed picks, 0 collisions avoided, 0 grasps lost
+      right: 0 picks, 0 failed picks, 1 collision avoided, 1 grasp lost
+
 ## What's proved
 
-- Two footprints overlap just when they share interior area, whichever way round it's asked.
+- Whether two footprints overlap is the same whichever way round it's asked, and no size of
+  footprint makes that overflow.
+- Two footprints that are given by edges overlap just when they share interior area.
+- When either is turned or is a bounding box, they don't overlap if a slide of 0.006 mm or less, in
+  any direction, would part them. They do if no slide of up to 0.007 mm would. That's by the rounded
+  center, size, sine and cosine, with slides on a grid finer than a billionth of a millimeter.
+- By those numbers, a bounding box holds the jaws, with less than 0.001 mm to spare on each side.
+  Footprints that overlap have boxes that do, and one that's given by edges stays as it is.
 - Rounding turns a number's digits and exponent into the nearest thousandth, with an exact half
   going away from zero. It only refuses a number whose thousandths don't fit in 64 bits.
-- Edges that are rounded like that never make footprints overlap that, as written, only touch or lie
-  apart. They never hide an overlap that's more than 0.001 mm deep along both axes.
+- Between two footprints that are given by edges, that never makes an overlap where, as written,
+  they only touch or lie apart. It never hides one that's more than 0.001 mm deep along both axes.
 - No two live claims are on the same object or overlap. An arm holds at most one, within its reach.
 - A claim voids all its open rivals and changes nothing else. A voided grasp can't be claimed.
 - A release revives just the rivals that conflict with no other live claim.
@@ -115,10 +172,16 @@ avoided and grasps lost.
   frames back, compare them with the model, and add them up to check the printed totals.
 - Finding an edge's digits and exponent in the JSON, and the shortcut that reads an edge which needs
   no rounding.
+- That the two depths hold by the numbers as written. Turning an angle into a sine and a cosine
+  isn't proved, and nor is the sum which says that rounding moves a depth by less than 0.0022 mm,
+  or 0.004 mm between boxes. Tests slide random footprints to each depth, by a slow model.
+- Reading turned jaws, with their limits, and that `--bounding-boxes` is applied to every grasp.
 - Size: 200,000 frames of 10 grasps took 2 s, and so did one frame of a million with few failed
   picks. With every edge written as a float's full digits, those frames took up to 3 s. Each attempt
   looks at the whole frame, so thousands of failed picks in one frame are slow. A frame of rivals
-  that nearly all fail took 1 s with 5,000, 24 s with 20,000 and 4 minutes with 60,000.
+  that nearly all fail took 1 s with 5,000, 24 s with 20,000 and 4 minutes with 60,000. Turned
+  jaws took 1.0 to 1.6 times as long as their boxes given by edges, in long recordings and in
+  crowded frames.
 
 It's checked at run time that nothing cancels a planner. The command also still checks what the
 proof shows of the steps: that an arm holds no claim when it chooses, that its chosen grasp can be

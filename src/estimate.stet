@@ -72,6 +72,8 @@ inline fn depth_along_sides(a: Small, b: Small) -> Int {
   (x, y) = (a.twice_x - b.twice_x, a.twice_y - b.twice_y)
   along = a.length * unit + b.length * cosine + b.width * sine
   aside = a.width * unit + b.length * sine + b.width * cosine
+
+  // Each is within `unit` of the two radii along its side.
   spec (one, other) = (widened(a), widened(b))
   spec u = vector(a.direction)
   spec exact_cosine = magnitude(dot(u, vector(b.direction)))

@@ -187,6 +187,21 @@ test "the example in README.md runs as shown" with scenarios {
   })
 }
 
+const turned_recording: [u8] = embed "../samples/turned.jsonl"
+
+test "so do the examples of turned jaws" with scenarios {
+  args = "{each("", "--bounding-boxes ")}samples/turned.jsonl"
+  scenarios.run(
+    main,
+    autostart: false,
+    files: [("samples/turned.jsonl", turned_recording.utf8_lossy())],
+    () => {
+      shown = run_command(args).stdout.lines().map(line => "    {line}\n").join("")
+      expect readme.contains("    $ tmp/main {args}\n{shown}\n")
+    },
+  )
+}
+
 // A frame with a bolt that only left reaches and a nut that only right does. Each is given by its
 // edges along x, as they're written.
 fn bolt_and_nut(bolt: (Str, Str), nut: (Str, Str)) -> Text {

@@ -53,3 +53,33 @@ expect_lines 2998 'failed with'
 expect_lines 1499 'left failed with'  # The arms run at once, so they take turns.
 expect_lines 1 'picked with grasp 2999 '
 expect_lines 1 'picked nothing'
+
+# Prints FRAMES frames of GRASPS turned jaws, 90 by 20 mm at 45 degrees, whose centers are STEP mm
+# apart along x. The scores fall along the row, and only the last two picks succeed.
+turned_recording() {
+  awk -v frames="$1" -v grasps="$2" -v step="$3" 'BEGIN {
+    for (frame = 0; frame < frames; frame++) {
+      printf "{\"grasps\":["
+      for (i = 0; i < grasps; i++) {
+        printf "%s{\"object\":\"part%d\",\"score\":%d,", (i ? "," : ""), i, grasps - i
+        printf "\"pick_fails\":%s,", (i < grasps - 2 ? "true" : "false")
+        printf "\"footprint\":{\"center\":{\"x\":%.12f,\"y\":0},", i * step
+        printf "\"length\":90,\"width\":20,\"degrees\":45}}"
+      }
+      print "]}"
+    }
+  }'
+}
+
+# A long recording, in which the jaws only touch but their boxes overlap.
+turned_recording 20000 10 28.284271247462 > turned
+"$PROGRAM" turned > out
+expect_lines 40000 'picked with'
+"$PROGRAM" --bounding-boxes turned > out
+expect_lines 20000 'picked with'
+
+# The slowest kind of frame again.
+turned_recording 1 3000 0.001 | "$PROGRAM" > out
+expect_lines 2998 'failed with'
+expect_lines 1 'picked with grasp 2999 '
+expect_lines 1 'picked nothing'
