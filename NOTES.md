@@ -10,6 +10,7 @@ None.
    lie apart never do, unless it's their boxes that are compared. Two that are given by edges
    overlap just when they share interior area. When either is given by its center, they don't
    overlap at a depth of 0.001 mm or less, and do at more than 0.01 mm, by the numbers as written.
+   With `--margin`, this and every other rule about overlap applies to the widened footprints.
 3. A claim voids all its rivals in the same step, and nothing else. A voided grasp is never claimed.
 4. A failed pick releases its claim, which revives just the rivals that conflict with no other live
    claim.
@@ -23,8 +24,13 @@ None.
 10. Rounding never makes footprints overlap that, as written, only touch or lie apart. Between
     two that are given by edges, it never hides an overlap that's more than 0.001 mm deep along both
     axes.
-11. Footprints that overlap without `--bounding-boxes` also overlap with it. The option changes
-    neither which frames are refused nor anything about footprints that are given by edges.
+11. Footprints that overlap without `--bounding-boxes` also overlap with it, at the same margin. The
+    option changes neither which frames are refused nor anything about footprints that are given by
+    edges.
+12. With a margin, the arms never hold jaws that are closer together than twice that margin, less
+    0.01 mm, with or without `--bounding-boxes`.
+13. Footprints that overlap with one margin also overlap with any larger one. A margin of 0 changes
+    nothing, and no margin changes which frames are refused.
 
 ## Other rules that a user would notice
 - Left starts the odd frames and right the even ones, by the frame's number in the report. Starting
@@ -33,6 +39,8 @@ None.
   half goes away from zero. Every other rule applies to the rounded edges. Scores aren't rounded.
 - A center, a length and a width are read and rounded as edges are. An angle is read as a score is.
 - An edge may be in quotes, and then means what the same number does without them. An angle can't.
+- A margin is judged by its value, and is never rounded. So `2.5000`, `+2.5` and `25e-1` all mean
+  2.5, and `2.5001` is refused. If the option is given twice, the last one counts.
 - Between the two depths, the line is drawn at about 0.006 mm, by the rounded numbers.
 - A footprint that has an `x` or a `y` is taken to be given by edges, so if it mixes the two forms,
   the error names a field of the other. One that has no field of either form is taken that way too.
