@@ -2,7 +2,7 @@
 import format
 import json { Json }
 import ./direction { x_axis }
-import ./edges { Edges, share_area }
+import ./edges { Edges, Margin, share_area }
 import ./estimate { Small, max_thousandths, widened }
 import ./rectangle { Rectangle, is_deep_every_way }
 import ./turned { Recorded, Turned, field_names }
@@ -44,6 +44,27 @@ fn is_turned_next(take input: json.In) -> Bool? {
   }
 
   is_turned
+}
+
+// Whether a recording could give it. A margin is only added to one of those.
+pub fn Footprint.is_recordable(self) -> Bool {
+  match self {
+    :edges(_) => true
+    :turned(jaws) => jaws.is_recordable()
+    :boxed(_) => false
+  }
+}
+
+// What it counts as with --margin. That comes before `as_box`, since the corners of widened jaws
+// would stick out of a box that was widened afterward.
+pub fn Footprint.with_margin(self, margin: Margin) -> Footprint {
+  require @is_recordable()
+
+  match self {
+    :edges(edges) => :edges(edges.with_margin(margin))
+    :turned(jaws) => :turned(jaws.with_margin(margin))
+    :boxed(_) => panic("a box isn't recordable")
+  }
 }
 
 // What it counts as with --bounding-boxes.

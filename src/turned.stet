@@ -1,14 +1,26 @@
 // A footprint that's given by its center, its size and an angle.
 import json { Json }
 import ./direction { Direction, unit }
-import ./edges { Edges, Extent, Millimeters }
+import ./edges { Edges, Extent, Margin, Millimeters }
 
 pub type Coordinate = Millimeters where -100_000 <= it <= 100_000, "must be -100,000 to 100,000"
 pub type Side = Millimeters where 1 <= it <= 10_000, "must be 1 to 10,000"
 pub data Center { x: Coordinate, y: Coordinate }
 
+// A side, with any margin at both of its ends.
+pub type WideSide = Millimeters where 1 <= it <= 12_000
+
 // Its length runs along its direction.
-pub data Turned { center: Center, length: Side, width: Side, direction: Direction }
+pub data Turned { center: Center, length: WideSide, width: WideSide, direction: Direction }
+
+// Whether it's within the recording's limits, and so has room for any margin.
+pub fn Turned.is_recordable(self) -> Bool { @length <= 10_000 and @width <= 10_000 }
+
+pub fn Turned.with_margin(self, margin: Margin) -> Turned {
+  require @is_recordable()
+
+  Turned { ..self, length: @length + margin * 2, width: @width + margin * 2 }
+}
 
 // The smallest rectangle along the bin's axes that holds it, and has its edges on thousandths.
 pub fn Turned.bounding_box(self) -> Edges {
@@ -21,7 +33,7 @@ pub fn Turned.bounding_box(self) -> Edges {
 
 // The size is in thousandths, times `unit`.
 fn around(middle: Coordinate, size: Int) -> Extent {
-  require 0 < size <= 20_000_000 * unit
+  require 0 < size <= 24_000_000 * unit
 
   reach = Millimeters.units(size.ceil_div(2 * unit))
   Extent { from: middle - reach, to: middle + reach }
@@ -54,7 +66,7 @@ pub fn Recorded.turned(self) -> Turned {
 }
 
 // How turned jaws are written out. A proof can't show that `atan2` keeps within Radians.
-pub data Written is Json { center: Center, length: Side, width: Side, radians: F64 }
+pub data Written is Json { center: Center, length: WideSide, width: WideSide, radians: F64 }
 
 pub fn Turned.written(self) -> Written {
   radians = F64(@direction.y).atan2(F64(@direction.x))
