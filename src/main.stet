@@ -1,8 +1,9 @@
-// grasp-claims [--bounding-boxes] [RECORDING]
+// grasp-claims [--margin MM] [--bounding-boxes] [RECORDING]
 import cli
 import io
 import json
 import system
+import ./edges { Margin }
 import ./planner
 import ./recording
 import ./report { Report }
@@ -11,10 +12,11 @@ import ./report { Report }
 // the collisions that it avoided and the grasps that it lost to the other arm.
 data Options {
   recording: cli.File?,  // one frame of JSON on each line; standard input if there's none
+  margin: Margin = 0,    // count each footprint as MM millimeters wider on each side, up to 1,000
   bounding_boxes: Bool,  // count each footprint that's given by its center as its bounding box
 }
 
-Options is cli.Cli { recording as "RECORDING" }
+Options is cli.Cli { recording as "RECORDING", margin as "--margin MM" }
 
 type Failure = bad_frame(line_number: Int, reason: Text) | output_lost(io.Error)
 
@@ -33,8 +35,9 @@ fn replay_all(options: Options) {
       fail Failure.bad_frame(line_number, e.public_message())
     }
 
-    if options.bounding_boxes {
-      for edit grasp in grasps { grasp.footprint = grasp.footprint.as_box() }
+    for edit grasp in grasps {
+      grasp.footprint = grasp.footprint.with_margin(options.margin)
+      if options.bounding_boxes { grasp.footprint = grasp.footprint.as_box() }
     }
 
     starter = planner.starter_of(report.frames + 1)

@@ -485,6 +485,122 @@ test "the option refuses the same frames, whatever the size of their boxes" with
   })
 }
 
+test "with --margin 2, jaws that are given by edges need just 4 mm between them" with scenarios {
+  bolt = between(("0", "40"), ("0", "20"))
+  input = pair(bolt, between(("44", "84"), ("0", "20")))
+    + pair(bolt, between(("43.999", "84"), ("0", "20")))
+    + pair(bolt, between(("43.5", "84"), ("23.5", "44")))
+    + pair(bolt, between(("0", "40"), ("-24", "-4")))
+  option = "--margin{each(" 2", "=2", " 2.0000", " +2", " 20e-1", " 9 --margin 2")}"
+  with_tool(() => {
+    expect run_command(option, input: input) == report_of([:both, :right, :left, :both])
+  })
+}
+
+test "a margin of 0 is no margin" with scenarios {
+  bolt = between(("0", "40"), ("0", "20"))
+  input = pair(bolt, between(("40", "80"), ("0", "20")))
+    + pair(bolt, between(("39.999", "80"), ("0", "20")))
+  with_tool(() => {
+    scenarios.write_file("bin.jsonl", input)
+    expect run_command("--margin 0 bin.jsonl") == report_of([:both, :right])
+    expect run_command("--margin 0.001 bin.jsonl") == report_of([:left, :right])
+  })
+}
+
+test "turned jaws keep a margin at their sides and at their ends" with scenarios {
+  input = pair(jaws("0", "45"), jaws("-17.692", "45", y: "17.692"))
+    + pair(jaws("0", "45"), jaws("-17.656", "45", y: "17.656"))
+    + pair(jaws("0", "30"), jaws("82.29", "30", y: "47.51"))
+    + pair(jaws("0", "30"), jaws("82.246", "30", y: "47.485"))
+  with_tool(() => {
+    expect run_command("--margin 2.5", input: input) == report_of([:both, :right, :both, :right])
+  })
+}
+
+test "a margin applies to both forms in one frame, and may follow the file" with scenarios {
+  input = pair(jaws("0", "90"), between(("12.25", "50"), ("-10", "10")))
+    + pair(jaws("0", "90"), between(("12.23", "50"), ("-10", "10")))
+  with_tool(() => {
+    scenarios.write_file("bin.jsonl", input)
+    expect run_command("bin.jsonl --margin 1.125") == report_of([:both, :right])
+  })
+}
+
+test "a release revives a grasp that was only within the margin" with scenarios {
+  input = frame_of([
+    grasp_for(:left, "bolt", 0.9, between(("0", "40"), ("0", "20")) + `,"pick_fails":true`),
+    grasp_for(:right, "nut", 0.8, between(("43", "83"), ("0", "20"))),
+    grasp_for(:left, "gear", 0.7, between(("86", "126"), ("0", "20"))),
+    grasp_for(:left, "washer", 0.6, between(("0", "39"), ("-30", "-10"))),
+  ])
+  stdout = """
+    frame 1
+      left failed with grasp 1 (bolt)
+      left picked with grasp 4 (washer)
+        avoided a collision: it wanted grasp 3 (gear) while right held grasp 2 (nut)
+        lost to right: grasp 3 (gear)
+      right picked with grasp 2 (nut)
+        avoided a collision: it wanted grasp 2 (nut) while left held grasp 1 (bolt)
+    total for 1 frame
+      left: 1 pick, 1 failed pick, 1 collision avoided, 1 grasp lost
+      right: 1 pick, 0 failed picks, 1 collision avoided, 0 grasps lost
+
+    """
+  with_tool(() => {
+    expect run_command("--margin 2", input: input) == CommandResult { stdout }
+  })
+}
+
+test "a bounding box keeps the margin around its jaws" with scenarios {
+  input = pair(jaws("0", "45"), jaws("80.8", "45"))
+    + pair(jaws("0", "45"), jaws("90", "45"))
+    + pair(jaws("0", "90"), jaws("24", "90"))
+  with_tool(() => {
+    expect run_command("--bounding-boxes --margin 2", input: input)
+      == report_of([:left, :both, :both])
+  })
+}
+
+// These squares' corners are 5.36 mm apart, so boxes that were widened afterward wouldn't meet.
+test "a bounding box holds the corners of the widened jaws" with scenarios {
+  input = pair(jaws("0", "45", size: (10, 10)), jaws("19.5", "45", size: (10, 10))).repeat(2)
+  with_tool(() => {
+    expect run_command("--margin 2{each("", " --bounding-boxes")}", input: input)
+      == report_of([:left, :right])
+  })
+}
+
+test "the recording's limits apply before the margin is added" with scenarios {
+  option = "--margin 1000{each("", " --bounding-boxes")}"
+  largest = jaws("100000", "0", size: (10_000, 10_000), y: "-100000")
+  all = ("-9223372036854775", "9223372036854775")
+  input =
+    pair(largest, between(("107000", all.1), all)) + pair(largest, between(("106999", all.1), all))
+  with_tool(() => {
+    expect run_command(option, input: input) == report_of([:both, :right])
+    for bad in [jaws("0", "0", size: each((90, 0), (10_001, 20))), between(("5", "5"), all)] {
+      refused = run_command(option, input: pair(largest, bad))
+      expect refused.exit_code == 1 and refused == run_command("", input: pair(largest, bad))
+    }
+  })
+}
+
+table margin_error(value: Str) -> Str {
+  "1000.001" or "-0.001" => ": must be 0 to 1,000"
+  ""                     => " needs a value after it: MM"
+  else                   => " has to be a number with at most 3 decimal places"
+}
+
+test "a margin that's missing, out of range, too fine or no number is refused" with scenarios {
+  value = each("", "1000.001", "-0.001", "0.0001", "2.5001", "1e30", "2mm", "NaN", "in")
+  stderr = "grasp-claims: --margin{margin_error(value)} (see --help)\n"
+  with_tool(() => {
+    expect run_command("--margin {value}", input: frame([]))
+      == CommandResult { exit_code: 2, stderr }
+  })
+}
+
 // The indexes of the grasps that a line of the report names.
 fn grasps_named(line: Str) -> List<Size> {
   line.words().filter_map(word => Size.of((try word.to_int()) - 1))
