@@ -1,6 +1,7 @@
 // A slow model of an overlap's depth, by the numbers as written. It works on corners in floats, and
 // shares no logic with the program.
 import random
+import ./edges { Margin, Millimeters }
 import ./footprint { Footprint }
 import ./recording
 
@@ -57,9 +58,9 @@ fn depth(a: Jaws, b: Jaws) -> F64 {
   shortest
 }
 
-// Slides `b` from the center of `a` along the heading, until the depth is down to `wanted`. Returns
-// it just before that point, and just after.
-fn slide_out(a: Jaws, b: Jaws, heading: F64, wanted: F64) -> (Jaws, Jaws) {
+// Slides `b` from the center of `a` along the heading, for as long as it's near. Returns it just
+// before the point where that ends, and just after.
+fn slide_while(a: Jaws, b: Jaws, heading: F64, is_near: fn(Jaws) -> Bool) -> (Jaws, Jaws) {
   var deeper = Jaws { ..b, center: a.center }, shallower = b, step = 16_384.0
   while step > 1e-6 {
     center = Point {
@@ -68,11 +69,16 @@ fn slide_out(a: Jaws, b: Jaws, heading: F64, wanted: F64) -> (Jaws, Jaws) {
     }
 
     moved = Jaws { ..b, center }
-    if depth(a, moved) > wanted { deeper = moved } else { shallower = moved }
+    if is_near(moved) { deeper = moved } else { shallower = moved }
     step /= 2.0
   }
 
   (deeper, shallower)
+}
+
+// The same, until the depth is down to `wanted`.
+fn slide_out(a: Jaws, b: Jaws, heading: F64, wanted: F64) -> (Jaws, Jaws) {
+  slide_while(a, b, heading, moved => depth(a, moved) > wanted)
 }
 
 // Sizes are spread evenly over their orders of magnitude. Right angles are common, and so are
@@ -136,4 +142,54 @@ test "where either answer will do, jaws that overlap have boxes that do" (seed: 
     other = slide_out(a, b, heading, wanted).0.read()
     if overlap(a.read(), other) { expect overlap(a.read().as_box(), other.as_box()) }
   }
+}
+
+// These are spread evenly over their orders of magnitude too, and the largest is common.
+fn random_margin(seed: u64) -> Margin {
+  var rng = random.new(~seed)
+  thousandths = if rng.below(8) == 0 { 1e6 } else { 1e6.pow(rng.float()) }
+  Millimeters.units(thousandths.round().to_int() else panic("it's finite"))
+}
+
+fn Jaws.widened(self, margin: Margin) -> Jaws {
+  Jaws { ..self, length: @length + 2.0 * F64(margin), width: @width + 2.0 * F64(margin) }
+}
+
+fn overlap_with(margin: Margin, as_boxes: Bool, a: Jaws, b: Jaws) -> Bool {
+  (one, other) = (a.read().with_margin(margin), b.read().with_margin(margin))
+  if as_boxes { overlap(one.as_box(), other.as_box()) } else { overlap(one, other) }
+}
+
+test "the same depths apply to widened jaws, and to their boxes" (seed: u64, as_boxes: Bool) {
+  (a, b, heading) = random_pair(seed)
+  margin = random_margin(seed)
+  (wide_a, wide_b) = (a.widened(margin), b.widened(margin))
+  (one, other) = if as_boxes { (wide_a.boxed(), wide_b.boxed()) } else { (wide_a, wide_b) }
+  deep = Jaws { ..b, center: slide_out(one, other, heading, 0.01).0.center }
+  shallow = Jaws { ..b, center: slide_out(one, other, heading, 0.001).1.center }
+  expect overlap_with(margin, as_boxes, a, deep)
+  expect not overlap_with(margin, as_boxes, a, shallow)
+}
+
+fn Jaws.distance_to(self, point: Point) -> F64 {
+  (x, y, angle) = (point.x - @center.x, point.y - @center.y, @degrees.to_radians())
+  ahead = (x * angle.cos() + y * angle.sin()).abs() - @length / 2.0
+  aside = (y * angle.cos() - x * angle.sin()).abs() - @width / 2.0
+  max(ahead, 0.0).hypot(max(aside, 0.0))
+}
+
+// The distance between their nearest points, or minus the depth if they overlap.
+fn gap(a: Jaws, b: Jaws) -> F64 {
+  if depth(a, b) > 0.0 { return -depth(a, b) }
+  distances = a.corners().map(p => b.distance_to(p)) + b.corners().map(p => a.distance_to(p))
+  distances.min() else panic("they have corners")
+}
+
+test "jaws that are closer than twice the margin, less 0.01 mm, overlap" (seed: u64, form: Form) {
+  (_, b, heading) = random_pair(seed)
+  var rng = random.new(seed +% 1)
+  a = random_jaws(edit rng, form)
+  margin = random_margin(seed)
+  (near, _) = slide_while(a, b, heading, moved => gap(a, moved) < 2.0 * F64(margin) - 0.01)
+  for as_boxes in [false, true] { expect overlap_with(margin, as_boxes, a, near) }
 }
