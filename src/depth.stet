@@ -1,12 +1,13 @@
 // What an overlap with turned jaws means, in terms of corners and slides. It's about the rounded
 // numbers. The command doesn't run this module.
-part proofs/shadows, proofs/four_sides
+part margin, proofs/shadows, proofs/four_sides, proofs/range_ends
 
 import ./direction { Direction, unit, x_axis }
+import ./edges { Edges, Extent, Margin }
 import ./footprint { Footprint, overlap }
 import ./rectangle {
-  Rectangle, Vector, across, dot, is_deep, is_deep_both_ways, is_deep_every_way, magnitude, middle,
-  radius, vector,
+  Rectangle, Vector, across, depth, dot, is_deep, is_deep_both_ways, is_deep_every_way, magnitude,
+  middle, radius, tolerance, vector,
 }
 
 // Points are on a grid that's fine enough for every corner.

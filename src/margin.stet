@@ -1,0 +1,70 @@
+// What a margin does to an overlap.
+part of depth
+
+// Whether no edge is so near the end of its range that the margin would pass it.
+spec fn has_room(footprint: Footprint, margin: Margin) -> Bool {
+  if footprint is :edges(Edges { x, y }) {
+    min(x.from.units, y.from.units) - margin.units >= Int.min_value()
+      and max(x.to.units, y.to.units) + margin.units <= Int.max_value()
+  } else {
+    true
+  }
+}
+
+pub proof fn margin_widens_each_side(footprint: Footprint, margin: Margin) {
+  require footprint.is_recordable()
+
+  spec wide = footprint.with_margin(margin)
+  spec (before, after) = (footprint.rectangle(), wide.rectangle())
+  claim (wide is :edges(_)) == (footprint is :edges(_)) and after.direction == before.direction
+  claim if has_room(footprint, margin) {
+    after.twice_x == before.twice_x
+      and after.twice_y == before.twice_y
+      and after.length == before.length + 2 * margin.units
+      and after.width == before.width + 2 * margin.units
+  }
+
+  claim if margin == 0 { wide == footprint }
+}
+
+spec fn gap(a: Extent, b: Extent) -> Int {
+  max(b.from.units - a.to.units, a.from.units - b.to.units)
+}
+
+pub proof fn edges_need_twice_the_margin(a: Edges, b: Edges, margin: Margin) {
+  claim a.with_margin(margin).overlaps(b.with_margin(margin))
+    == (gap(a.x, b.x) < 2 * margin.units and gap(a.y, b.y) < 2 * margin.units)
+}
+
+// The radius that it would have with the margin, if an edge's range had no end.
+spec fn radius_with(r: Rectangle, margin: Margin, line: Vector) -> Int {
+  (r.length + 2 * margin.units) * magnitude(dot(vector(r.direction), line))
+    + (r.width + 2 * margin.units) * magnitude(dot(across(vector(r.direction)), line))
+}
+
+spec fn is_deep_with(a: Rectangle, b: Rectangle, margin: Margin, line: Vector) -> Bool {
+  radius_with(a, margin, line)
+      + radius_with(b, margin, line)
+      - magnitude(middle(a, line) - middle(b, line))
+    > 2 * tolerance * unit * unit
+}
+
+spec fn is_deep_both_ways_with(a: Rectangle, b: Rectangle, margin: Margin, side: Vector) -> Bool {
+  is_deep_with(a, b, margin, side) and is_deep_with(a, b, margin, across(side))
+}
+
+spec fn is_deep_every_way_with(a: Rectangle, b: Rectangle, margin: Margin) -> Bool {
+  is_deep_both_ways_with(a, b, margin, vector(x_axis))
+    and is_deep_both_ways_with(a, b, margin, vector(a.direction))
+    and is_deep_both_ways_with(a, b, margin, vector(b.direction))
+}
+
+// Against turned jaws too, it makes no difference that an edge stops at the end of its range.
+pub proof fn range_changes_no_answer(a: Footprint, b: Footprint, margin: Margin) {
+  require a.is_recordable(), b.is_recordable(), a is :turned(_) or b is :turned(_)
+
+  claim a.with_margin(margin).overlaps(b.with_margin(margin))
+    == is_deep_every_way_with(a.rectangle(), b.rectangle(), margin)
+
+  if b is :turned(_) { range_end_is_far(a, b, margin) } else { range_end_is_far(b, a, margin) }
+}
