@@ -1,6 +1,6 @@
 // What an overlap with turned jaws means, in terms of corners and slides. It's about the rounded
 // numbers. The command doesn't run this module.
-part margin, proofs/shadows, proofs/four_sides, proofs/range_ends
+part margin, proofs/shadows, proofs/four_sides, proofs/range_ends, proofs/widening
 
 import ./direction { Direction, unit, x_axis }
 import ./edges { Edges, Extent, Margin }
@@ -9,6 +9,7 @@ import ./rectangle {
   Rectangle, Vector, across, depth, dot, is_deep, is_deep_both_ways, is_deep_every_way, magnitude,
   middle, radius, tolerance, vector,
 }
+import ./turned { Turned }
 
 // Points are on a grid that's fine enough for every corner.
 const thousandth = 2 * unit

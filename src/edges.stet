@@ -118,11 +118,12 @@ proof fn rounding_keeps_order(
   rounded_end: Int,
   start: Fraction,
   rounded_start: Int,
+  gap: Int,
 ) {
-  require rounds_to(end, rounded_end), rounds_to(start, rounded_start)
+  require rounds_to(end, rounded_end), rounds_to(start, rounded_start), gap >= 0
 
-  claim if rounded_end > rounded_start { is_beyond(end, start, 0) }
-  claim if is_beyond(end, start, 1) { rounded_end > rounded_start }
+  claim if rounded_end + gap > rounded_start { is_beyond(end, start, -gap) }
+  claim if is_beyond(end, start, 1 - gap) { rounded_end + gap > rounded_start }
 }
 
 pub proof fn rounding_is_safe(
@@ -130,22 +131,27 @@ pub proof fn rounding_is_safe(
   written_a: WrittenEdges,
   b: Edges,
   written_b: WrittenEdges,
+  margin: Margin,
 ) {
   require is_rounded_from(a.x, written_a.x), is_rounded_from(a.y, written_a.y)
   require is_rounded_from(b.x, written_b.x), is_rounded_from(b.y, written_b.y)
 
-  // It never makes footprints overlap that, as written, only touch or lie apart.
-  claim if a.overlaps(b) {
-    cross_by(written_a.x, written_b.x, 0) and cross_by(written_a.y, written_b.y, 0)
+  spec overlap = a.with_margin(margin).overlaps(b.with_margin(margin))
+  spec gap = 2 * margin.units
+
+  // It never makes footprints overlap that, as written and then widened, only touch or lie apart.
+  claim if overlap {
+    cross_by(written_a.x, written_b.x, -gap) and cross_by(written_a.y, written_b.y, -gap)
   }
 
   // It never hides an overlap that's more than a thousandth deep along both axes.
-  claim if cross_by(written_a.x, written_b.x, 1) and cross_by(written_a.y, written_b.y, 1) {
-    a.overlaps(b)
+  claim if cross_by(written_a.x, written_b.x, 1 - gap)
+      and cross_by(written_a.y, written_b.y, 1 - gap) {
+    overlap
   }
 
-  rounding_keeps_order(written_a.x.to, a.x.to.units, written_b.x.from, b.x.from.units)
-  rounding_keeps_order(written_b.x.to, b.x.to.units, written_a.x.from, a.x.from.units)
-  rounding_keeps_order(written_a.y.to, a.y.to.units, written_b.y.from, b.y.from.units)
-  rounding_keeps_order(written_b.y.to, b.y.to.units, written_a.y.from, a.y.from.units)
+  rounding_keeps_order(written_a.x.to, a.x.to.units, written_b.x.from, b.x.from.units, gap)
+  rounding_keeps_order(written_b.x.to, b.x.to.units, written_a.x.from, a.x.from.units, gap)
+  rounding_keeps_order(written_a.y.to, a.y.to.units, written_b.y.from, b.y.from.units, gap)
+  rounding_keeps_order(written_b.y.to, b.y.to.units, written_a.y.from, a.y.from.units, gap)
 }

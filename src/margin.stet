@@ -68,3 +68,68 @@ pub proof fn range_changes_no_answer(a: Footprint, b: Footprint, margin: Margin)
 
   if b is :turned(_) { range_end_is_far(a, b, margin) } else { range_end_is_far(b, a, margin) }
 }
+
+// Jaws that don't overlap with the margin are at least twice that apart, less 0.007 mm: however one
+// slides by up to that much, they at most touch.
+pub proof fn margin_keeps_jaws_apart(a: Footprint, b: Footprint, margin: Margin, slide: Vector) {
+  require a.is_recordable(), b.is_recordable()
+  require 2 * margin.units >= 7, is_within(slide, 2 * margin.units - 7)
+
+  spec (one, other) = (a.with_margin(margin), b.with_margin(margin))
+  claim if not one.overlaps(other) or not one.as_box().overlaps(other.as_box()) {
+    any line: Vector { is_parted(a, b, slide, line) }
+  }
+
+  boxes_hide_no_overlap(one, other)
+  no_overlap_is_shallow(a, b, margin)
+  shallow_side_keeps_apart(a, b, margin, slide, x_axis)
+  shallow_side_keeps_apart(a, b, margin, slide, x_axis.across())
+  shallow_side_keeps_apart(a, b, margin, slide, a.rectangle().direction)
+  shallow_side_keeps_apart(a, b, margin, slide, a.rectangle().direction.across())
+  shallow_side_keeps_apart(a, b, margin, slide, b.rectangle().direction)
+  shallow_side_keeps_apart(a, b, margin, slide, b.rectangle().direction.across())
+}
+
+pub proof fn larger_margin_keeps_overlap(a: Footprint, b: Footprint, small: Margin, large: Margin) {
+  require a.is_recordable(), b.is_recordable(), small <= large
+
+  claim if a.with_margin(small).overlaps(b.with_margin(small)) {
+    a.with_margin(large).overlaps(b.with_margin(large))
+  }
+
+  claim if a.with_margin(small).as_box().overlaps(b.with_margin(small).as_box()) {
+    a.with_margin(large).as_box().overlaps(b.with_margin(large).as_box())
+  } by {
+    larger_margin_has_larger_box(a, small, large)
+    larger_margin_has_larger_box(b, small, large)
+    larger_boxes_keep_overlap(
+      a.with_margin(small).as_box(),
+      b.with_margin(small).as_box(),
+      a.with_margin(large).as_box(),
+      b.with_margin(large).as_box(),
+    )
+  }
+
+  if a is :edges(one) and b is :edges(other) {
+    edges_need_twice_the_margin(one, other, small)
+    edges_need_twice_the_margin(one, other, large)
+  } else {
+    range_changes_no_answer(a, b, small)
+    range_changes_no_answer(a, b, large)
+    larger_margin_is_deeper(a.rectangle(), b.rectangle(), small, large, vector(x_axis))
+    larger_margin_is_deeper(
+      a.rectangle(),
+      b.rectangle(),
+      small,
+      large,
+      vector(a.rectangle().direction),
+    )
+    larger_margin_is_deeper(
+      a.rectangle(),
+      b.rectangle(),
+      small,
+      large,
+      vector(b.rectangle().direction),
+    )
+  }
+}
