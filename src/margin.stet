@@ -110,26 +110,12 @@ pub proof fn larger_margin_keeps_overlap(a: Footprint, b: Footprint, small: Marg
     )
   }
 
-  if a is :edges(one) and b is :edges(other) {
-    edges_need_twice_the_margin(one, other, small)
-    edges_need_twice_the_margin(one, other, large)
-  } else {
+  if a is :turned(_) or b is :turned(_) {
+    spec (one, other) = (a.rectangle(), b.rectangle())
     range_changes_no_answer(a, b, small)
     range_changes_no_answer(a, b, large)
-    larger_margin_is_deeper(a.rectangle(), b.rectangle(), small, large, vector(x_axis))
-    larger_margin_is_deeper(
-      a.rectangle(),
-      b.rectangle(),
-      small,
-      large,
-      vector(a.rectangle().direction),
-    )
-    larger_margin_is_deeper(
-      a.rectangle(),
-      b.rectangle(),
-      small,
-      large,
-      vector(b.rectangle().direction),
-    )
+    larger_margin_is_deeper(one, other, small, large, vector(x_axis))
+    larger_margin_is_deeper(one, other, small, large, vector(one.direction))
+    larger_margin_is_deeper(one, other, small, large, vector(other.direction))
   }
 }

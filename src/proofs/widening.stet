@@ -5,9 +5,6 @@ proof fn two_sides_are_longer(x: Int, y: Int, one: Int, other: Int, least: Int) 
   require x >= 0, y >= 0, x * x + y * y == one * other, one >= least, other >= least, least >= 0
 
   claim x + y >= least
-
-  prove one * other >= least * least
-  prove (x + y) * (x + y) >= least * least
 }
 
 proof fn margin_lengthens_shadow(r: Rectangle, margin: Margin, side: Direction) {
@@ -97,7 +94,7 @@ proof fn larger_jaws_have_larger_box(outer: Turned, inner: Turned) {
   spec (cosine, sine) = (magnitude(outer.direction.x), magnitude(outer.direction.y))
   prove outer.length.units * cosine + outer.width.units * sine
     >= inner.length.units * cosine + inner.width.units * sine
-  prove outer.length.units * sine + outer.width.units * cosine
+  prove outer.length.units * sine + outer.width.units * cosine  // The same goes for both axes.
     >= inner.length.units * sine + inner.width.units * cosine
 }
 
