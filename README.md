@@ -111,6 +111,41 @@ samples/turned.jsonl, two pairs of jaws lie side by side at 45 degrees:
       left: 1 pick, 0 failed picks, 0 collisions avoided, 0 grasps lost
       right: 0 picks, 0 failed picks, 1 collision avoided, 1 grasp lost
 
+### Keeping a margin
+
+With `--margin MM`, each footprint, in either form, counts as MM millimeters wider on each of its
+four sides. It keeps its center, its angle and its square corners. It's the widened footprints that
+are compared, by the rules above: exactly if both are given by edges, and otherwise by the two
+depths. So with `--margin 2`, jaws that lie side by side need 4 mm between them, and jaws that lie
+corner to corner may need up to 5.66 mm.
+
+MM is a decimal number from 0 to 1,000, with at most three decimal places. It's never rounded, so a
+finer one is a wrong argument. A margin of 0 changes nothing. The recording's limits apply before
+the margin is added, so the option doesn't change which frames are refused.
+
+With `--bounding-boxes` too, the jaws are widened first, and the box is the one that holds the
+widened jaws. So it keeps at least the margin around the jaws, and more if they're at a slant.
+
+The jaws in samples/turned.jsonl are 8.28 mm apart, which is room for a margin of 4 but not of 5:
+
+    $ tmp/main --margin 4 samples/turned.jsonl
+    frame 1
+      left picked with grasp 1 (bolt)
+      right picked with grasp 2 (nut)
+    total for 1 frame
+      left: 1 pick, 0 failed picks, 0 collisions avoided, 0 grasps lost
+      right: 1 pick, 0 failed picks, 0 collisions avoided, 0 grasps lost
+
+    $ tmp/main --margin 5 samples/turned.jsonl
+    frame 1
+      left picked with grasp 1 (bolt)
+      right picked nothing
+        avoided a collision: it wanted grasp 2 (nut) while left held grasp 1 (bolt)
+        lost to left: grasp 2 (nut)
+    total for 1 frame
+      left: 1 pick, 0 failed picks, 0 collisions avoided, 0 grasps lost
+      right: 0 picks, 0 failed picks, 1 collision avoided, 1 grasp lost
+
 ## What's proved
 
 - Whether two footprints overlap is the same whichever way round it's asked, and no size of
@@ -121,10 +156,19 @@ samples/turned.jsonl, two pairs of jaws lie side by side at 45 degrees:
   center, size, sine and cosine, with slides on a grid finer than a billionth of a millimeter.
 - By those numbers, a bounding box holds the jaws, with less than 0.001 mm to spare on each side.
   Footprints that overlap have boxes that do, and one that's given by edges stays as it is.
+- A margin widens each side by just that much, and keeps the center and the angle. One of 0 changes
+  nothing. An edge stops at the end of its range, about 9.2e15 mm out, which changes no overlap.
+  That it changes none with a bounding box is only tested.
+- With a margin, two footprints that are given by edges overlap just when the gap between them is
+  less than twice the margin along both axes.
+- By the rounded numbers, jaws that don't overlap with a margin are at least twice that margin
+  apart, less 0.007 mm. Footprints that overlap with one margin also overlap with any larger one.
+  Both hold with bounding boxes too.
 - Rounding turns a number's digits and exponent into the nearest thousandth, with an exact half
   going away from zero. It only refuses a number whose thousandths don't fit in 64 bits.
 - Between two footprints that are given by edges, that never makes an overlap where, as written,
   they only touch or lie apart. It never hides one that's more than 0.001 mm deep along both axes.
+  That holds at any margin.
 - No two live claims are on the same object or overlap. An arm holds at most one, within its reach.
 - A claim voids all its open rivals and changes nothing else. A voided grasp can't be claimed.
 - A release revives just the rivals that conflict with no other live claim.
@@ -172,17 +216,20 @@ avoided and grasps lost.
   frames back, compare them with the model, and add them up to check the printed totals.
 - Finding an edge's digits and exponent in the JSON, and the shortcut that reads an edge which needs
   no rounding.
-- That the two depths hold by the numbers as written. Turning an angle into a sine and a cosine
-  isn't proved, and nor is the sum which says that rounding moves a depth by less than 0.0022 mm,
-  or 0.004 mm between boxes. Tests slide random footprints to each depth, by a slow model.
-- Reading turned jaws, with their limits, and that `--bounding-boxes` is applied to every grasp.
+- That the two depths hold by the numbers as written, and that by those numbers a margin keeps jaws
+  twice that far apart, less 0.01 mm. Turning an angle into a sine and a cosine isn't proved, and
+  nor is the sum which says that rounding moves a depth by less than 0.0022 mm, or 0.004 mm between
+  boxes. Tests slide random footprints to each depth, and to that distance, by a slow model.
+- Reading turned jaws and the margin, with their limits, and that `--margin` and then
+  `--bounding-boxes` are applied to every grasp.
 - Size: 200,000 frames of 10 grasps took 2 s, and so did one frame of a million with few failed
   picks. With every edge written as a float's full digits, those frames took up to 3 s. Each attempt
   looks at the whole frame, so thousands of failed picks in one frame are slow. A frame of rivals
   that nearly all fail took 1 s with 5,000, 24 s with 20,000 and 4 minutes with 60,000. Turned
   jaws took 1.0 to 1.6 times as long as their boxes given by edges, in long recordings and in
-  crowded frames.
+  crowded frames. Adding a margin takes little time, though it can make a frame more crowded.
 
-It's checked at run time that nothing cancels a planner. The command also still checks what the
-proof shows of the steps: that an arm holds no claim when it chooses, that its chosen grasp can be
-claimed, and that it only ends a pick that it began.
+It's checked at run time that nothing cancels a planner, and that a margin is only added to a
+footprint that's within the recording's limits. The command also still checks what the proof shows
+of the steps: that an arm holds no claim when it chooses, that its chosen grasp can be claimed, and
+that it only ends a pick that it began.

@@ -189,8 +189,8 @@ test "the example in README.md runs as shown" with scenarios {
 
 const turned_recording: [u8] = embed "../samples/turned.jsonl"
 
-test "so do the examples of turned jaws" with scenarios {
-  args = "{each("", "--bounding-boxes ")}samples/turned.jsonl"
+test "so do the examples of turned jaws, boxes and margins" with scenarios {
+  args = "{each("", "--bounding-boxes ", "--margin 4 ", "--margin 5 ")}samples/turned.jsonl"
   scenarios.run(
     main,
     autostart: false,

@@ -78,8 +78,24 @@ expect_lines 40000 'picked with'
 "$PROGRAM" --bounding-boxes turned > out
 expect_lines 20000 'picked with'
 
+# The least margin that's sure to count makes them rivals too.
+"$PROGRAM" --margin 0.006 turned > out
+expect_lines 20000 'picked with'
+
 # The slowest kind of frame again.
 turned_recording 1 3000 0.001 | "$PROGRAM" > out
+expect_lines 2998 'failed with'
+expect_lines 1 'picked with grasp 2999 '
+expect_lines 1 'picked nothing'
+
+# The largest margin, between jaws that have just room for it, and then 1 mm too little.
+recording 20000 10 2010 | "$PROGRAM" --margin 1000 > out
+expect_lines 40000 'picked with'
+recording 20000 10 2009 | "$PROGRAM" --margin 1000 > out
+expect_lines 20000 'picked with'
+
+# It makes the slowest kind of frame out of one that's spread over 1.5 m.
+turned_recording 1 3000 0.5 | "$PROGRAM" --margin 1000 --bounding-boxes > out
 expect_lines 2998 'failed with'
 expect_lines 1 'picked with grasp 2999 '
 expect_lines 1 'picked nothing'
