@@ -148,38 +148,53 @@ The jaws in samples/turned.jsonl are 8.28 mm apart, which is room for a margin o
 
 ## What's proved
 
-- Whether two footprints overlap is the same whichever way round it's asked, and no size of
-  footprint makes that overflow.
+### Overlap
+
+These go by the numbers once they're read and rounded, which include each angle's sine and cosine.
+Reading them, and applying the options to every grasp, are [only tested](#whats-only-tested).
+
+- Whether two footprints overlap is the same whichever way round it's asked, and no footprint is too
+  large for that check.
 - Two footprints that are given by edges overlap just when they share interior area.
-- When either is turned or is a bounding box, they don't overlap if a slide of 0.006 mm or less, in
-  any direction, would part them. They do if no slide of up to 0.007 mm would. That's by the rounded
-  center, size, sine and cosine, with slides on a grid finer than a billionth of a millimeter.
-- By those numbers, a bounding box holds the jaws, with less than 0.001 mm to spare on each side.
-  Footprints that overlap have boxes that do, and one that's given by edges stays as it is.
-- A margin widens each side by just that much, and keeps the center and the angle. One of 0 changes
-  nothing. An edge stops at the end of its range, about 9.2e15 mm out, which changes no overlap.
-  That it changes none with a bounding box is only tested.
+- When either is turned or is a bounding box, they don't overlap at a depth of 0.006 mm or less, and
+  do at more than 0.007 mm.
+- A bounding box holds its jaws, with less than 0.001 mm to spare on each side. Footprints that
+  overlap still do with `--bounding-boxes`, and one that's given by edges stays as it is.
+- A margin widens each side by just that much, and keeps the center and the angle. A margin of 0
+  changes nothing.
 - With a margin, two footprints that are given by edges overlap just when the gap between them is
   less than twice the margin along both axes.
-- By the rounded numbers, jaws that don't overlap with a margin are at least twice that margin
-  apart, less 0.007 mm. Footprints that overlap with one margin also overlap with any larger one.
-  Both hold with bounding boxes too.
-- Rounding turns a number's digits and exponent into the nearest thousandth, with an exact half
-  going away from zero. It only refuses a number whose thousandths don't fit in 64 bits.
-- Between two footprints that are given by edges, that never makes an overlap where, as written,
+- With or without bounding boxes, jaws that don't overlap with a margin are at least twice that
+  margin apart, less 0.007 mm.
+- With or without bounding boxes, footprints that overlap with one margin also overlap with any
+  larger one.
+- A margin can't push an edge past the end of its range, about 9.2e15 mm out. Stopping there changes
+  no overlap, though against a bounding box that's only tested.
+
+### Rounding
+
+- A number is rounded to the nearest thousandth, with an exact half going away from zero. Rounding
+  only refuses one that's beyond about 9.2e15 either way.
+- Between two footprints that are given by edges, rounding never makes an overlap where, as written,
   they only touch or lie apart. It never hides one that's more than 0.001 mm deep along both axes.
-  That holds at any margin.
-- No two live claims are on the same object or overlap. An arm holds at most one, within its reach.
+  With a margin, the same is true of the widened footprints.
+
+### Claims and picks
+
+Two grasps are rivals if they're on the same object or their footprints overlap. A claim is live
+unless its pick has failed. A grasp is open if it hasn't been tried and isn't voided.
+
+- No two live claims are rivals. An arm holds at most one, within its reach.
 - A claim voids all its open rivals and changes nothing else. A voided grasp can't be claimed.
 - A release revives just the rivals that conflict with no other live claim.
 - An arm chooses the best open grasp that it can reach. If there's none, it waits only while the
   other arm's pick is under way, and stops only when every grasp that it can reach has failed or
   conflicts with what the other arm picked.
-- Each choice names just the better grasps that the arm had to pass over, and a collision that it
-  names is a real conflict with the other arm's claim.
+- An arm notes a collision avoided just when the other arm's claim keeps it from its first choice,
+  and it passes over just the grasps that are better than what it gets.
 
-These hold for any frame, in whatever order the arms take their steps. A step is a choice with its
-claim, or the end of a pick.
+The next rules hold for any frame, in whatever order the arms take their steps. A step is choosing
+and claiming a grasp, or ending a pick.
 
 - The replay ends, within 3 steps for each grasp and 6 more. The arms never both wait, an arm never
   waits for one that has finished, and no step panics.
@@ -187,16 +202,18 @@ claim, or the end of a pick.
   the recording says, and no grasp fails twice.
 - An arm goes without a pick only if each grasp that it can reach has failed or conflicts with the
   other arm's pick.
-- Each collision that an arm's choices name is kept, once. Each one that's kept is between a grasp
-  that the arm can reach and a rival that the other arm claimed.
+- Each collision that an arm avoids is counted once. Each one that's counted is between a grasp that
+  the arm can reach and a rival that the other arm claimed.
 - A grasp only counts as lost if the arm can reach it, never tried it, picked with nothing better,
-  and met the other arm's claim on a rival. Every grasp within its reach that's better than its
-  pick, or every one if it has no pick, has either failed or counts as lost.
+  and met the other arm's claim on it or on a rival. That claim's pick may then have failed, so a
+  lost grasp may be the one that failed, or be open again by the end of the frame.
+- Every grasp within an arm's reach that's better than its pick, or every one if it has no pick, has
+  either failed or counts as lost.
 
-That proof (src/interleaving.stet) runs the planners' real steps one at a time, on a board that
-isn't shared. It stops short of the tasks that run them in the command. Of those, it's proved that
-a planner takes steps until it's done, pauses during each pick and after each failed one, and waits
-just when its choice was to wait, until that choice changes.
+That proof (src/interleaving.stet) takes the planners' real steps one at a time. In the command,
+two tasks take them on a shared board, and starting those tasks and sharing the board are only
+tested. It's proved that each task takes steps until it's done, pauses during each pick and after
+each failed one, and waits just when its arm chose to wait, until that choice changes.
 
 Last, each arm's totals start at 0, and a frame adds just that arm's picks, failed picks, collisions
 avoided and grasps lost.
