@@ -680,6 +680,30 @@ test "a bad frame ends the replay, with its line and no totals" with scenarios {
   })
 }
 
+// A good frame, for the next tests to spoil. The nut's footprint is as it's written.
+fn bolt_beside(nut: Str = `{"x":{"from":20,"to":30},"y":{"from":0,"to":10}}`) -> Text {
+  pair(between(("0", "10"), ("0", "10")), nut)
+}
+
+// What's printed if the frame after that one is refused.
+fn second_refused(reason: Str) -> CommandResult {
+  stdout = "frame 1\n{Winner.both.lines}\n"
+  CommandResult { exit_code: 1, stdout, stderr: "grasp-claims: line 2: {reason}\n" }
+}
+
+test "a repeated field's error has its path, even if both values are the same" with scenarios {
+  two_angles = bolt_beside(jaws("120", `30,"degrees":45`, y: "60"))
+  two_ends = bolt_beside(between(("20", `30,"to":30`), ("0", "10")))
+  with_tool(() => {
+    expect run_command("", input: bolt_beside() + two_angles)
+      == second_refused(`"grasps[1].footprint.degrees": is repeated`)
+    expect run_command("", input: two_ends) == CommandResult {
+      exit_code: 1,
+      stderr: "grasp-claims: line 1: \"grasps[1].footprint.x.to\": is repeated\n",
+    }
+  })
+}
+
 test "a recording that can't be read exits with 2" with scenarios {
   with_tool(() => {
     expect run_command("x")
