@@ -173,3 +173,90 @@ test turned_refusal {
   jaws, "null"                              => ": is null"
   jaws, "[]"                                => ": must be an object"
 }
+
+// The next tests spoil each value of a good frame in turn. The frame has every field there is.
+table Form | footprint: Str {
+  edges    | `{"x":{"from":-2.5,"to":10},"y":{"from":0,"to":1e1}}`
+  degrees  | jaws
+  radians  | `{"radians":0.5,"width":20,"length":90,"center":{"y":60,"x":120}}`
+}
+
+// Some of these would mislead a search of the frame's text.
+table Name | written: Str {
+  plain    | `"bolt"`
+  word     | `"NaN"`
+  fields   | `"\",\"score\":-Infinity,\"score\":[{\\"`
+  accented | `"écrou"`
+}
+
+type Shapes = List<(Form, Name)> where it.size <= 3
+
+fn full_frame(shapes: Shapes) -> Text {
+  grasps = shapes.map(((form, name)) => {
+    "\{\"object\":{name.written},\"reach\":[\"left\",\"right\"],\"footprint\":{form.footprint},"
+      + `"pick_fails":true,"score":0.5}`
+  })
+
+  `{"grasps":[` + grasps.join(",") + "]}"
+}
+
+// A value in a frame, and the text on either side of it, which is spaced as Python writes it.
+data Spot { path: Text, before: Text, value: Text, after: Text }
+
+// The spot itself, and every one inside it.
+fn spots_in(spot: Spot) -> List<Spot> {
+  document = json.parse(spot.value)
+  var parts = List<Spot>(), brackets = ("[", "]")
+  for item in document.root().as_list() else json.no_items {
+    parts.push(Spot { path: "[{parts.size}]", before: "", value: item.json(), after: "" })
+  }
+
+  for member in document.root().as_object() else json.no_members {
+    brackets = ("\{", "}")
+    before = "{json.quote(member.name)}: "
+    parts.push(Spot { path: ".{member.name}", before, value: member.value.json(), after: "" })
+  }
+
+  var spots: List<Spot> = [spot]
+  for index, part in parts {
+    earlier = parts[..index].map(other => "{other.before}{other.value}, ").join("")
+    later = parts[index + 1..].map(other => ", {other.before}{other.value}").join("")
+    spots.append(spots_in(Spot {
+      path: "{spot.path}{part.path}".trim_prefix("."),
+      before: "{spot.before}{brackets.0}{earlier}{part.before}",
+      value: part.value,
+      after: "{later}{brackets.1}{spot.after}",
+    }))
+  }
+
+  spots
+}
+
+fn spots_of(shapes: Shapes) -> List<Spot> {
+  spots_in(Spot { path: "", before: "", value: full_frame(shapes), after: "" })
+}
+
+// Why the frame is refused with this in place of the spot's value.
+fn Spot.refusal(self, value: Str) -> Text {
+  _ = parse_frame("{@before}{value}{@after}") catch e { return e.public_message() }
+  "accepted"
+}
+
+test "whichever field is repeated, the error has its path" (shapes: Shapes) {
+  for spot in spots_of(shapes) {
+    expect spot.refusal(spot.value) == "accepted"
+
+    document = json.parse(spot.value)
+    for member in document.root().as_object() else json.no_members {
+      path = "{spot.path}.{member.name}"
+      escaped = "\\u{Int(member.name[0]).hex(4)}{member.name[1..]}"
+      for name in [member.name, escaped[..]] {
+        for value in [member.value.json()[..], "null"] {
+          // It comes last, so other fields may lie between the two.
+          repeated = "{spot.value.trim_suffix("}")},\"{name}\":{value}}"
+          expect spot.refusal(repeated) == "\"{path.trim_prefix(".")}\": is repeated"
+        }
+      }
+    }
+  }
+}
