@@ -31,6 +31,7 @@ None.
     0.01 mm, with or without `--bounding-boxes`.
 13. Footprints that overlap with one margin also overlap with any larger one. A margin of 0 changes
     nothing, and no margin changes which frames are refused.
+14. A frame that's refused only for one repeated field gets an error with that field's path.
 
 ## Other rules that a user would notice
 - Left starts the odd frames and right the even ones, by the frame's number in the report. Starting

@@ -61,6 +61,11 @@ rounded to the nearest 0.001 mm, going by its digits as written. An exact half g
 end at 10.000000000000002 only touch jaws that begin at 9.999999999999998, and a footprint that has
 no area once it's rounded is refused. Scores aren't rounded.
 
+A field that's repeated makes a bad frame, even if both values are the same. The error gives the
+line and the field's path, which counts grasps from 0:
+
+    grasp-claims: line 2: "grasps[1].footprint.degrees": is repeated
+
 ### Turned jaws
 
 A footprint may instead be a rectangle around its center. One frame may have both forms.
