@@ -704,6 +704,30 @@ test "a repeated field's error has its path, even if both values are the same" w
   })
 }
 
+test "a bare NaN or Infinity in place of a number has its path in the error" with scenarios {
+  no_start = bolt_beside(between(("-Infinity", "30"), ("0", "10")))
+  with_tool(() => {
+    expect run_command("", input: bolt_beside() + bolt_beside().replace("0.8", "NaN"))
+      == second_refused(`"grasps[1].score": must be a finite number`)
+    expect run_command("", input: no_start) == CommandResult {
+      exit_code: 1,
+      stderr: "grasp-claims: line 1: \"grasps[1].footprint.x.from\": must be a finite number\n",
+    }
+  })
+}
+
+test "an object may be named NaN in quotes, and without them gets no advice" with scenarios {
+  named = bolt_beside().replace("bolt", "NaN").replace("nut", "Infinity")
+  reason = "must be JSON, which doesn't allow NaN or Infinity, but has one at byte 21"
+  with_tool(() => {
+    expect run_command("", input: named + named.replace(`"NaN"`, "NaN")) == CommandResult {
+      exit_code: 1,
+      stdout: "frame 1\n  left picked with grasp 1 (NaN)\n  right picked with grasp 2 (Infinity)\n",
+      stderr: "grasp-claims: line 2: {reason}\n",
+    }
+  })
+}
+
 test "a recording that can't be read exits with 2" with scenarios {
   with_tool(() => {
     expect run_command("x")
