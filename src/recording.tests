@@ -260,3 +260,28 @@ test "whichever field is repeated, the error has its path" (shapes: Shapes) {
     }
   }
 }
+
+fn each_word() -> Str { each("NaN", "Infinity", "-Infinity") }
+
+test "a bare word has its path wherever a number was, and elsewhere its byte" (shapes: Shapes) {
+  word = each_word()
+  for spot in spots_of(shapes) {
+    expected = if json.Number.of(spot.value) is not none {
+      "\"{spot.path}\": must be a finite number"
+    } else {
+      "must be JSON, which doesn't allow NaN or Infinity, but has one at byte {spot.before.size}"
+    }
+
+    expect spot.refusal(word) == expected
+  }
+}
+
+test "no error advises null or a string, at whichever byte a word is added" (shapes: Shapes) {
+  word = each_word()
+  line = concat([each("", "\u{feff}"), full_frame(shapes)])
+  for at in 0..=line.size {
+    _ = parse_frame(concat([line[..at], word, line[at..]])) catch e {
+      expect not e.public_message().contains("null") and not e.public_message().contains("string")
+    }
+  }
+}
