@@ -31,7 +31,9 @@ None.
     0.01 mm, with or without `--bounding-boxes`.
 13. Footprints that overlap with one margin also overlap with any larger one. A margin of 0 changes
     nothing, and no margin changes which frames are refused.
-14. A frame that's refused only for one repeated field gets an error with that field's path.
+14. A frame that's refused only for one repeated field, or for one bare `NaN`, `Infinity` or
+    `-Infinity` in place of a number, gets an error with that field's path. No error advises null or
+    a string in place of such a word.
 
 ## Other rules that a user would notice
 - Left starts the odd frames and right the even ones, by the frame's number in the report. Starting
@@ -63,7 +65,8 @@ None.
 - After a failed pick an arm backs out, so an arm that was waiting usually gets the next go.
 - An arm that meets the same claim again, with the same first choice, has avoided one collision.
 - The report numbers frames and grasps from 1. An error gives the line, and a JSON path that counts
-  from 0.
+  from 0. If the line isn't JSON, there's no path, except for a bare word in place of a number.
+  If a line has several things wrong, the error may report any of them.
 - Blank lines are skipped, and a frame may have no grasps.
 - A frame is refused for an unknown or repeated field, a footprint with no area once it's rounded,
   an edge that rounds to more than about 9.2e15 mm either way, an edge or a score that isn't a

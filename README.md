@@ -66,6 +66,11 @@ line and the field's path, which counts grasps from 0:
 
     grasp-claims: line 2: "grasps[1].footprint.degrees": is repeated
 
+So does a bare `NaN`, `Infinity` or `-Infinity`. Where a number belongs, the error gives its path,
+and anywhere else its byte. In quotes it's only text, so an object may be named `"NaN"`.
+
+    grasp-claims: line 2: "grasps[1].score": must be a finite number
+
 ### Turned jaws
 
 A footprint may instead be a rectangle around its center. One frame may have both forms.

@@ -2,6 +2,9 @@
 import json { Json }
 import ./grasp { Grasp }
 
+const non_finite_words: List<Text> = ["NaN", "Infinity", "-Infinity"]
+const byte_order_mark = "\u{feff}"
+
 data Frame is Json { grasps: List<Grasp> }
 
 // An unknown field is refused, since a misspelled `reach` would send an arm where it can't go.
@@ -13,8 +16,17 @@ pub fn parse_frame(line: [u8]) -> List<Grasp> {
 
 // The parser's errors have no path. This reads a refused line again, to find the field at fault.
 fn explained(problem: json.Error, line: [u8]) -> json.Error {
-  if problem.cause is not :duplicate_name { return problem }
-  repeat_in(parse_with_repeats(line).root()) else problem
+  match (problem.cause, problem.offset) {
+    (:duplicate_name, _) => repeat_in(parse_with_repeats(line).root()) else problem
+    (:not_json, some(at)) if non_finite_words.any(word => line[at..].starts_with(word)) => {
+      // The parser's own reason advises null or a string, and a frame takes neither.
+      not_finite_after(line[..at]) else json.Error {
+        ..problem,
+        reason: "must be JSON, which doesn't allow NaN or Infinity, but has one at byte {at}",
+      }
+    }
+    else => problem
+  }
 }
 
 fn parse_with_repeats(text: [u8]) -> json.Doc {
@@ -35,4 +47,35 @@ fn repeat_in(value: json.Node) -> json.Error? {
   }
 
   none
+}
+
+// The error for a word that follows this start of a line, or none unless a number belongs there.
+// A null takes the word's place and the frame is closed, which makes that its last value.
+fn not_finite_after(start: [u8]) -> json.Error? {
+  text = (try start.utf8()).trim_prefix(byte_order_mark)
+  document = parse_with_repeats(try json.complete_partial("{text}null "))
+  not_finite_at_end(document.root(), [])
+}
+
+fn not_finite_at_end(value: json.Node, path: [Str]) -> json.Error? {
+  match value.value() {
+    :object(members) => {
+      last = try members.list().last()
+      not_finite_at_end(last.value, path + [last.name])
+    }
+    :list(items) => not_finite_at_end(value.item(items.count() - 1), path + ["[]"])
+    :null if takes_number(path) => value.error("must be a finite number")
+    else => none
+  }
+}
+
+// In a path, "[]" is any item of a list.
+fn takes_number(path: [Str]) -> Bool {
+  match path {
+    ["grasps", "[]", "score"] => true
+    ["grasps", "[]", "footprint", "x" | "y", "from" | "to"] => true
+    ["grasps", "[]", "footprint", "center", "x" | "y"] => true
+    ["grasps", "[]", "footprint", "length" | "width" | "degrees" | "radians"] => true
+    else => false
+  }
 }

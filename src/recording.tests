@@ -91,7 +91,20 @@ test refusal {
   "bolt", `a\nb`                   => `"grasps[0].object": can't have a control character`
   "0.5", `0.5,"reach":["middle"]`  => `"grasps[0].reach[0]": must be left or right`
   "0.5", `0.5,"raech":[]`          => `"grasps[0].raech": isn't allowed here. Did you mean reach?`
+  "0.5", "-NaN"                    => "must be JSON, but has a syntax error at byte 36"
   "]}", ""                         => "must be JSON, but ends too soon"
+}
+
+test "the first bare word has its path, whatever comes after it" {
+  expected = `"grasps[0].score": must be a finite number`
+  expect refusal(`0.5,"footprint":{"x":{"from":-2.5`, `NaN,"footprint":{"x":{"from":NaN`)
+    == expected
+  expect refusal(bolt, `{"grasps":[{"score":Infinity`) == expected
+}
+
+test "so it does after a byte order mark, as where two recordings were joined" {
+  expect refusal(bolt, "\u{feff}" + bolt.replace("0.5", "NaN"))
+    == `"grasps[0].score": must be a finite number`
 }
 
 const jaws = `{"center":{"x":120,"y":60},"length":90,"width":20,"degrees":30}`
