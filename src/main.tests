@@ -587,9 +587,9 @@ test "the recording's limits apply before the margin is added" with scenarios {
 }
 
 table margin_error(value: Str) -> Str {
-  "1000.001" or "-0.001" => ": must be 0 to 1,000"
-  ""                     => " needs a value after it: MM"
-  else                   => " has to be a number with at most 3 decimal places"
+  "1000.001" or "-0.001" or "2000" => ": must be 0 to 1,000"
+  ""                               => " needs a value after it: MM"
+  else                             => " has to be a number with at most 3 decimal places"
 }
 
 test "a margin that's missing, out of range, too fine or no number is refused" with scenarios {
@@ -597,6 +597,15 @@ test "a margin that's missing, out of range, too fine or no number is refused" w
   stderr = "grasp-claims: --margin{margin_error(value)} (see --help)\n"
   with_tool(() => {
     expect run_command("--margin {value}", input: frame([]))
+      == CommandResult { exit_code: 2, stderr }
+  })
+}
+
+test "a wrong margin is refused even if a good one follows it" with scenarios {
+  value = each("x", "2000")
+  stderr = "grasp-claims: --margin{margin_error(value)} (see --help)\n"
+  with_tool(() => {
+    expect run_command("--margin {value} --margin 2", input: bolt_beside())
       == CommandResult { exit_code: 2, stderr }
   })
 }
