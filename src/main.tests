@@ -610,6 +610,42 @@ test "a wrong margin is refused even if a good one follows it" with scenarios {
   })
 }
 
+table GivenMargin | value: Str | is_valid: Bool {
+  zero            | "0"        | true
+  narrow          | "2"        | true
+  wide            | "9"        | true
+  largest         | "1000"     | true
+  too_large       | "1000.001" | false
+  negative        | "-0.001"   | false
+  too_fine        | "2.5001"   | false
+  no_number       | "x"        | false
+}
+
+type GivenMargins = List<(GivenMargin, Bool)> where 1 <= it.size <= 4
+
+test "a replay starts just when every margin is valid, and the last counts" (given: GivenMargins)
+    with scenarios {
+  args = given
+    .map(((margin, is_joined)) => "--margin{if is_joined { "=" } else { " " }}{margin.value}")
+    .join(" ")
+
+  // The jaws are 10 mm apart in one frame, and 3 mm in the other.
+  input = bolt_beside() + bolt_beside(between(("13", "30"), ("0", "10")))
+  expected = match given.map(((margin, _)) => margin).first_where(margin => not margin.is_valid) {
+    some(wrong) => CommandResult {
+      exit_code: 2,
+      stderr: "grasp-claims: --margin{margin_error(wrong.value)} (see --help)\n",
+    }
+    none => match given[given.size - 1].0 {
+      :zero => report_of([:both, :both])
+      :narrow => report_of([:both, :right])
+      else => report_of([:left, :right])
+    }
+  }
+
+  with_tool(() => { expect run_command(args, input: input) == expected })
+}
+
 // The indexes of the grasps that a line of the report names.
 fn grasps_named(line: Str) -> List<Size> {
   line.words().filter_map(word => Size.of((try word.to_int()) - 1))
