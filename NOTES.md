@@ -34,6 +34,7 @@ None.
 14. A frame that's refused only for one repeated field, or for one bare `NaN`, `Infinity` or
     `-Infinity` in place of a number, gets an error with that field's path. No error advises null or
     a string in place of such a word.
+15. No replay starts if any margin that was given is wrong.
 
 ## Other rules that a user would notice
 - Left starts the odd frames and right the even ones, by the frame's number in the report. Starting
@@ -43,7 +44,7 @@ None.
 - A center, a length and a width are read and rounded as edges are. An angle is read as a score is.
 - An edge may be in quotes, and then means what the same number does without them. An angle can't.
 - A margin is judged by its value, and is never rounded. So `2.5000`, `+2.5` and `25e-1` all mean
-  2.5, and `2.5001` is refused. If the option is given twice, the last one counts.
+  2.5, and `2.5001` is refused.
 - Between the two depths, the line is drawn at about 0.006 mm, by the rounded numbers.
 - A footprint that has an `x` or a `y` is taken to be given by edges, so if it mixes the two forms,
   the error names a field of the other. One that has no field of either form is taken that way too.

@@ -131,7 +131,8 @@ corner to corner may need up to 5.66 mm.
 
 MM is a decimal number from 0 to 1,000, with at most three decimal places. It's never rounded, so a
 finer one is a wrong argument. A margin of 0 changes nothing. The recording's limits apply before
-the margin is added, so the option doesn't change which frames are refused.
+the margin is added, so the option doesn't change which frames are refused. If it's given more than
+once, every value must be valid, and the last one counts.
 
 With `--bounding-boxes` too, the jaws are widened first, and the box is the one that holds the
 widened jaws. So it keeps at least the margin around the jaws, and more if they're at a slant.

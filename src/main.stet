@@ -12,11 +12,15 @@ import ./report { Report }
 // the collisions that it avoided and the grasps that it lost to the other arm.
 data Options {
   recording: cli.File?,  // one frame of JSON on each line; standard input if there's none
-  margin: Margin = 0,    // count each footprint as MM millimeters wider on each side, up to 1,000
+  // count each footprint as MM millimeters wider on each side, up to 1,000 (0.000 by default)
+  margins: List<Margin>,
   bounding_boxes: Bool,  // count each footprint that's given by its center as its bounding box
 }
 
-Options is cli.Cli { recording as "RECORDING", margin as "--margin MM" }
+Options is cli.Cli { recording as "RECORDING", margins as "--margin MM" }
+
+// The last one counts. They're a list so that each is checked, and not just that one.
+fn Options.margin(self) -> Margin { @margins.last() else 0 }
 
 type Failure = bad_frame(line_number: Int, reason: Text) | output_lost(io.Error)
 
@@ -36,7 +40,7 @@ fn replay_all(options: Options) {
     }
 
     for edit grasp in grasps {
-      grasp.footprint = grasp.footprint.with_margin(options.margin)
+      grasp.footprint = grasp.footprint.with_margin(options.margin())
       if options.bounding_boxes { grasp.footprint = grasp.footprint.as_box() }
     }
 
