@@ -40,7 +40,9 @@ None.
 - Left starts the odd frames and right the even ones, by the frame's number in the report. Starting
   is only a head start: neither arm waits for the other to claim. The report lists left first.
 - An edge is rounded to the nearest 0.001 mm as it's read, by its digits as written, and an exact
-  half goes away from zero. Every other rule applies to the rounded edges. Scores aren't rounded.
+  half goes away from zero. Every other rule applies to the rounded edges.
+- A score is read as the nearest 64-bit float. Scores that are then equal are a tie, which the first
+  listed wins.
 - A center, a length and a width are read and rounded as edges are. An angle is read as a score is.
 - An edge may be in quotes, and then means what the same number does without them. An angle can't.
 - A margin is judged by its value, and is never rounded. So `2.5000`, `+2.5` and `25e-1` all mean

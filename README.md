@@ -59,7 +59,10 @@ An edge may have any number of decimal places, with or without an exponent. As i
 rounded to the nearest 0.001 mm, going by its digits as written. An exact half goes away from zero:
 1.0005 is 1.001, and -1.0005 is -1.001. Every other rule applies to the rounded edges, so jaws that
 end at 10.000000000000002 only touch jaws that begin at 9.999999999999998, and a footprint that has
-no area once it's rounded is refused. Scores aren't rounded.
+no area once it's rounded is refused.
+
+A score is read as the nearest 64-bit float. Scores that are then equal are a tie, which the first
+listed wins. So 0.1 ties with 0.10000000000000001, and 9007199254740992 with 9007199254740993.
 
 A field that's repeated makes a bad frame, even if both values are the same. The error gives the
 line and the field's path, which counts grasps from 0:

@@ -292,6 +292,39 @@ test "scores that differ by less than a thousandth aren't equal" with scenarios 
   })
 }
 
+// Which of two grasps on one gear is picked, by their scores as they're written.
+fn picked_of(first: Str, second: Str) -> List<Size> {
+  input = frame([
+    grasp_at("gear", 0, 10, score: 0.25, reach: [:left]),
+    grasp_at("gear", 20, 30, score: 0.75, reach: [:left]),
+  ])
+  stdout = run_command("", input: input.replace("0.25", first).replace("0.75", second)).stdout
+  grasps_named(stdout.lines()[1])
+}
+
+test "scores that have the same nearest float are a tie, which the first wins" with scenarios {
+  (low, high) = each(
+    ("9007199254740992", "9007199254740993"),
+    ("9007199254740995", "9007199254740996"),
+    ("0.1", "0.10000000000000001"),
+    ("-0", "1e-400"),
+  )
+  with_tool(() => {
+    expect picked_of(low, high) == [0] and picked_of(high, low) == [0]
+  })
+}
+
+test "scores whose nearest floats are neighbors aren't a tie" with scenarios {
+  (low, high) = each(
+    ("0.5", "0.5000000000000001"),
+    ("9007199254740993", "9007199254740993.00000000000000000000000001"),
+    ("0", "5e-324"),
+  )
+  with_tool(() => {
+    expect picked_of(low, high) == [1] and picked_of(high, low) == [0]
+  })
+}
+
 // A grasp that one arm reaches, with its footprint as it's written.
 fn grasp_for(arm: Arm, object: Str, score: F64, footprint: Str) -> Text {
   "\{\"object\":\"{object}\",\"score\":{score},\"reach\":[\"{arm}\"],\"footprint\":{footprint}}"

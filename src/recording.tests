@@ -36,7 +36,7 @@ test "an edge is rounded to the nearest thousandth, in quotes or not" {
   expect edge("{quote}1e-400{quote}") == 0
 }
 
-test "all four edges are rounded, and the score isn't" {
+test "all four edges are rounded to thousandths, and the score isn't" {
   line = `{"grasps":[{"object":"bolt","score":0.90001,"footprint":`
     + `{"x":{"from":0.0004,"to":1.0005},"y":{"from":2.0016,"to":137.48291015625}}}]}`
   grasp = parse_frame(line)[0]
