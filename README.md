@@ -36,7 +36,8 @@ number in the report. So a frame with no grasps counts, and a blank line doesn't
 starts nearly always gets a grasp that both want, so a frame's result can depend on its place in the
 recording: frames 2 and 3 above have the same grasps. The report always lists `left` first.
 
-Starting is only a head start. The planners race, so the report may differ between runs.
+Starting is only a head start. The planners race, so the report may differ between runs, which
+matters when you [compare margins or boxes](#comparing-runs).
 
 It exits with 1 at the first bad frame, with 2 for a wrong argument or a recording that can't be
 read, and with 3 if output was lost.
@@ -159,6 +160,16 @@ The jaws in samples/turned.jsonl are 8.28 mm apart, which is room for a margin o
     total for 1 frame
       left: 1 pick, 0 failed picks, 0 collisions avoided, 0 grasps lost
       right: 0 picks, 0 failed picks, 1 collision avoided, 1 grasp lost
+
+### Comparing runs
+
+The planners race, so the totals vary between runs of one recording with the same options, mostly in
+large frames with failed picks. When you compare margins or boxes, repeat each run before you trust
+a small difference.
+
+For example, with 1,000 frames of 1,000 grasps and 30% of picks failing, five runs lost 1,532 to
+1,537 grasps, and five with `--margin 0.5` lost 1,544 to 1,550. So one run each way could put that
+margin's cost anywhere from 7 to 18 grasps.
 
 ## What's proved
 
