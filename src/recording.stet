@@ -19,10 +19,12 @@ fn explained(problem: json.Error, line: [u8]) -> json.Error {
   match (problem.cause, problem.offset) {
     (:duplicate_name, _) => repeat_in(parse_with_repeats(line).root()) else problem
     (:not_json, some(at)) if non_finite_words.any(word => line[at..].starts_with(word)) => {
+      start = line[..at].strip_prefix(byte_order_mark) else line[..at]
+
       // The parser's own reason advises null or a string, and a frame takes neither.
-      not_finite_after(line[..at]) else json.Error {
+      not_finite_after(start) else json.Error {
         ..problem,
-        reason: "must be JSON, which doesn't allow NaN or Infinity, but has one at byte {at}",
+        reason: "must be JSON, which doesn't allow NaN or Infinity, but has one at byte {start.size}",
       }
     }
     else => problem
@@ -52,7 +54,7 @@ fn repeat_in(value: json.Node) -> json.Error? {
 // The error for a word that follows this start of a line, or none unless a number belongs there.
 // A null takes the word's place and the frame is closed, which makes that its last value.
 fn not_finite_after(start: [u8]) -> json.Error? {
-  text = (try start.utf8()).trim_prefix(byte_order_mark)
+  text = try start.utf8()
   document = parse_with_repeats(try json.complete_partial("{text}null "))
   not_finite_at_end(document.root(), [])
 }

@@ -102,9 +102,9 @@ test "the first bare word has its path, whatever comes after it" {
   expect refusal(bolt, `{"grasps":[{"score":Infinity`) == expected
 }
 
-test "so it does after a byte order mark, as where two recordings were joined" {
-  expect refusal(bolt, "\u{feff}" + bolt.replace("0.5", "NaN"))
-    == `"grasps[0].score": must be a finite number`
+test "a byte order mark, as where two recordings were joined, changes no such error" {
+  line = bolt.replace(each("0.5", `"bolt"`), each("NaN", "-NaN"))
+  expect refusal(bolt, "\u{feff}{line}") == refusal(bolt, line)
 }
 
 const jaws = `{"center":{"x":120,"y":60},"length":90,"width":20,"degrees":30}`
