@@ -256,13 +256,16 @@ avoided and grasps lost.
   slow model in which the arms take one step at a time.
 - Reading the recording, replaying each frame once, and the report's text. Tests read the printed
   frames back, compare them with the model, and add them up to check the printed totals.
+- That an error has the right path. Tests repeat each field of random frames in turn, and put a bare
+  `NaN` or `Infinity` in place of each value.
+- That a score is read as the nearest float.
 - Finding an edge's digits and exponent in the JSON, and the shortcut that reads an edge which needs
   no rounding.
 - That the two depths hold by the numbers as written, and that by those numbers a margin keeps jaws
   twice that far apart, less 0.01 mm. Turning an angle into a sine and a cosine isn't proved, and
   nor is the sum which says that rounding moves a depth by less than 0.0022 mm, or 0.004 mm between
   boxes. Tests slide random footprints to each depth, and to that distance, by a slow model.
-- Reading turned jaws and the margin, with their limits, and that `--margin` and then
+- Reading turned jaws and every margin that's given, with their limits, and that `--margin` and then
   `--bounding-boxes` are applied to every grasp.
 - Size: 200,000 frames of 10 grasps took 2 s, and so did one frame of a million with few failed
   picks. With every edge written as a float's full digits, those frames took up to 3 s. Each attempt

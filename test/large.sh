@@ -99,3 +99,15 @@ turned_recording 1 3000 0.5 | "$PROGRAM" --margin 1000 --bounding-boxes > out
 expect_lines 2998 'failed with'
 expect_lines 1 'picked with grasp 2999 '
 expect_lines 1 'picked nothing'
+
+# A fault in the last of 200,000 grasps is found by its path.
+recording 1 200000 10 > frame
+expect_refusal() {
+  code=0
+  sed "s/\"score\":1,/$1/" frame | "$PROGRAM" > out 2>&1 || code=$?
+  [ "$code" = 1 ] || { echo "expected exit code 1 for $1, but got $code"; exit 1; }
+  expect_lines 1 "^grasp-claims: line 1: \"grasps\[199999\].score\": $2\$"
+}
+
+expect_refusal '"score":1,"score":1,' 'is repeated'
+expect_refusal '"score":NaN,' 'must be a finite number'
