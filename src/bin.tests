@@ -1,6 +1,6 @@
 import concurrency_check { Call, Timing }
-import ./model { Model }
-import ./samples { Samples, grasp_at, grasps_of }
+import ./tests/helpers/model { Model }
+import ./tests/helpers/samples { Samples, grasp_at, grasps_of }
 
 type Request = claim_for(Arm) | release_for(Arm)
 type Answer = claimed(Size?) | released

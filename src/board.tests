@@ -1,4 +1,4 @@
-import ./samples { grasp_at }
+import ./tests/helpers/samples { grasp_at }
 
 // Grasp 1 overlaps grasps 0 and 2, which only touch each other. Grasp 3 is on grasp 0's object.
 fn crowded_board() -> Board {

@@ -1,4 +1,4 @@
-import ./samples { grasp_at }
+import ./tests/helpers/samples { grasp_at }
 
 fn uncontested(move: Move) -> Choice { Choice { move, passed_over: [], avoided: none } }
 

@@ -1,4 +1,4 @@
-import ./samples { grasp_at }
+import ./tests/helpers/samples { grasp_at }
 
 test "grasps on the same object conflict, however far apart they are" {
   expect grasp_at("rod", 0, 10).conflicts_with(grasp_at("rod", 500, 510))

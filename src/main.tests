@@ -1,21 +1,24 @@
 // These tests run the real main on a simulated machine.
 import server/scenarios { CommandResult, run_command, start_command }
 import ./choice { Collision }
-import ./grasp { Arm, Grasp }
-import ./model { can_end_with }
+import ./grasp { Arm }
+import ./tests/helpers/frames {
+  bolt_and_nut, by_center, by_edges, frame, frame_of_samples, grasp_on,
+}
+import ./tests/helpers/model { can_end_with }
 import ./planner { Outcome }
-import ./samples { Sample, Samples, chain, exchange_arms, grasp_at, grasps_of }
-
-fn frame(grasps: [Grasp]) -> Text { `{"grasps":` + json.encode(copy grasps) + "}\n" }
+import ./tests/helpers/samples { Sample, Samples, chain, exchange_arms }
 
 // The arms want different grasps, whose jaws only touch, so their order makes no difference.
 fn side_by_side() -> Text {
   frame([
-    grasp_at("bolt", 0, 10, score: 0.9, reach: [:left], pick_fails: true),
-    grasp_at("bolt", 2, 10, score: 0.8, reach: [:left]),
-    grasp_at("nut", 10, 20, score: 0.7),
+    grasp_on("bolt", by_edges(("0", "10")), "0.9", reach: [:left], pick_fails: true),
+    grasp_on("bolt", by_edges(("2", "10")), "0.8", reach: [:left]),
+    grasp_on("nut", by_edges(("10", "20")), "0.7"),
   ])
 }
+
+fn both_pick() -> Text { bolt_and_nut(by_edges(("0", "10")), by_edges(("20", "30"))) }
 
 const side_by_side_report = """
   frame 1
@@ -50,7 +53,7 @@ test "no claim or failure carries over to the next frame" with scenarios {
 }
 
 test "when both arms want one object, either gets it and the other reports that" with scenarios {
-  input = frame([grasp_at("rod", 0, 10), grasp_at("rod", 50, 60)])
+  input = frame([grasp_on("rod", by_edges(("0", "10"))), grasp_on("rod", by_edges(("50", "60")))])
   with_tool(() => {
     stdout = run_command("", input: input).stdout
     (winner, loser) = if stdout.contains("left picked with") {
@@ -71,7 +74,7 @@ test "when both arms want one object, either gets it and the other reports that"
 }
 
 // The next five tests run the tasks in their usual order, in which the starter claims first.
-fn one_bolt() -> Text { frame([grasp_at("bolt", 0, 40)]) }
+fn one_bolt() -> Text { frame([grasp_on("bolt", by_edges(("0", "40")))]) }
 
 const left_gets_the_bolt = """
     left picked with grasp 1 (bolt)
@@ -132,9 +135,9 @@ test "a frame with no grasps takes a turn, and a blank line doesn't" with scenar
 // The arm's first pick fails, and its claim is in the other arm's way until then.
 fn gear_for(arm: Arm) -> Text {
   frame([
-    grasp_at("gear", 100, 140, score: 0.9, reach: [arm], pick_fails: true),
-    grasp_at("nut", 130, 170, score: 0.8, reach: [arm.other()]),
-    grasp_at("gear", 90, 110, score: 0.4, reach: [arm]),
+    grasp_on("gear", by_edges(("100", "140")), "0.9", reach: [arm], pick_fails: true),
+    grasp_on("nut", by_edges(("130", "170")), "0.8", reach: [arm.other()]),
+    grasp_on("gear", by_edges(("90", "110")), "0.4", reach: [arm]),
   ])
 }
 
@@ -163,7 +166,7 @@ test "an even frame with a failed pick is played as an odd one is" with scenario
 test "neither arm is favored, whatever frames came before" (frames: Frames) with scenarios {
   input = frames
     .flat_map(samples => [copy samples, exchange_arms(samples)])
-    .map(samples => frame(grasps_of(samples)))
+    .map(frame_of_samples)
     .join("")
   with_tool(() => {
     (body, _) = run_command("", input: input).stdout.cut_text("total for ")
@@ -202,24 +205,11 @@ test "so do the examples of turned jaws, boxes and margins" with scenarios {
   )
 }
 
-// A frame with a bolt that only left reaches and a nut that only right does. Each is given by its
-// edges along x, as they're written.
-fn bolt_and_nut(bolt: (Str, Str), nut: (Str, Str)) -> Text {
-  `{"grasps":[` + "{written_grasp("bolt", bolt, :left)},{written_grasp("nut", nut, :right)}]}\n"
-}
-
-fn written_grasp(object: Str, x: (Str, Str), arm: Arm) -> Text {
-  `{"object":"OBJECT","score":0.5,"reach":["ARM"],"footprint":{"x":X,"y":{"from":0,"to":20}}}`
-    .replace("OBJECT", object)
-    .replace("ARM", arm.name)
-    .replace("X", `{"from":` + x.0 + `,"to":` + x.1 + "}")
-}
-
 test "jaws that only touch once they're rounded don't conflict" with scenarios {
   input = bolt_and_nut(
-    ("6.123233995736766e-17", "10.000000000000002"),
-    ("9.999999999999998", "137.48291015625"),
-  ) + bolt_and_nut(("0", "1.0004999"), ("9.995e-1", "50"))
+    by_edges(("6.123233995736766e-17", "10.000000000000002")),
+    by_edges(("9.999999999999998", "137.48291015625")),
+  ) + bolt_and_nut(by_edges(("0", "1.0004999")), by_edges(("9.995e-1", "50")))
   stdout = """
     frame 1
       left picked with grasp 1 (bolt)
@@ -238,8 +228,8 @@ test "jaws that only touch once they're rounded don't conflict" with scenarios {
 }
 
 test "jaws that overlap by half a thousandth conflict if it rounds outward" with scenarios {
-  input =
-    bolt_and_nut(("0", "1.0005"), ("1", "50")) + bolt_and_nut(("-40", "-1"), ("-1.0005", "50"))
+  input = bolt_and_nut(by_edges(("0", "1.0005")), by_edges(("1", "50")))
+    + bolt_and_nut(by_edges(("-40", "-1")), by_edges(("-1.0005", "50")))
   stdout = """
     frame 1
       left picked with grasp 1 (bolt)
@@ -261,30 +251,30 @@ test "jaws that overlap by half a thousandth conflict if it rounds outward" with
   })
 }
 
-fn bolt_between(from: Str, to: Str) -> Text {
-  `{"grasps":[` + written_grasp("bolt", (from, to), :left) + "]}\n"
-}
-
 test "a footprint that rounds to no area, or an edge that's too large, is refused" with scenarios {
   with_tool(() => {
-    input = bolt_between("5.0004", "5.0005") + bolt_between("5.0001", "5.0004")
+    input = frame([grasp_on("bolt", by_edges(("5.0004", "5.0005")), reach: [:left])])
+      + frame([grasp_on("bolt", by_edges(("5.0001", "5.0004")), reach: [:left])])
     expect run_command("", input: input) == CommandResult {
       exit_code: 1,
       stdout: "frame 1\n  left picked with grasp 1 (bolt)\n  right picked nothing\n",
       stderr: "grasp-claims: line 2: \"grasps[0].footprint.x\": must start below where it ends\n",
     }
 
-    expect run_command("", input: bolt_between("0", "1e30")) == CommandResult {
-      exit_code: 1,
-      stderr: "grasp-claims: line 1: \"grasps[0].footprint.x.to\": is out of range\n",
-    }
+    expect run_command("", input: frame([
+      grasp_on("bolt", by_edges(("0", "1e30")), reach: [:left]),
+    ]))
+      == CommandResult {
+        exit_code: 1,
+        stderr: "grasp-claims: line 1: \"grasps[0].footprint.x.to\": is out of range\n",
+      }
   })
 }
 
 test "scores that differ by less than a thousandth aren't equal" with scenarios {
   input = frame([
-    grasp_at("bolt", 0, 40, score: 0.90001, reach: [:left]),
-    grasp_at("nut", 50, 90, score: 0.90002, reach: [:left]),
+    grasp_on("bolt", by_edges(("0", "40")), "0.90001", reach: [:left]),
+    grasp_on("nut", by_edges(("50", "90")), "0.90002", reach: [:left]),
   ])
   with_tool(() => {
     expect run_command("", input: input).stdout
@@ -295,10 +285,10 @@ test "scores that differ by less than a thousandth aren't equal" with scenarios 
 // Which of two grasps on one gear is picked, by their scores as they're written.
 fn picked_of(first: Str, second: Str) -> List<Size> {
   input = frame([
-    grasp_at("gear", 0, 10, score: 0.25, reach: [:left]),
-    grasp_at("gear", 20, 30, score: 0.75, reach: [:left]),
+    grasp_on("gear", by_edges(("0", "10")), first, reach: [:left]),
+    grasp_on("gear", by_edges(("20", "30")), second, reach: [:left]),
   ])
-  stdout = run_command("", input: input.replace("0.25", first).replace("0.75", second)).stdout
+  stdout = run_command("", input: input).stdout
   grasps_named(stdout.lines()[1])
 }
 
@@ -323,32 +313,6 @@ test "scores whose nearest floats are neighbors aren't a tie" with scenarios {
   with_tool(() => {
     expect picked_of(low, high) == [1] and picked_of(high, low) == [0]
   })
-}
-
-// A grasp that one arm reaches, with its footprint as it's written.
-fn grasp_for(arm: Arm, object: Str, score: F64, footprint: Str) -> Text {
-  "\{\"object\":\"{object}\",\"score\":{score},\"reach\":[\"{arm}\"],\"footprint\":{footprint}}"
-}
-
-fn frame_of(grasps: [Text]) -> Text { `{"grasps":[` + grasps.join(",") + "]}\n" }
-
-// A frame with a bolt that only left reaches and a nut that only right does, by their footprints.
-fn pair(bolt: Str, nut: Str) -> Text {
-  frame_of([grasp_for(:left, "bolt", 0.9, bolt), grasp_for(:right, "nut", 0.8, nut)])
-}
-
-fn jaws(
-  x: Str,
-  angle: Str,
-  unit: Str = "degrees",
-  size: (Int, Int) = (90, 20),
-  y: Str = "0",
-) -> Text {
-  "\{\"center\":\{\"x\":{x},\"y\":{y}},\"length\":{size.0},\"width\":{size.1},\"{unit}\":{angle}}"
-}
-
-fn between(x: (Str, Str), y: (Str, Str)) -> Text {
-  "\{\"x\":\{\"from\":{x.0},\"to\":{x.1}},\"y\":\{\"from\":{y.0},\"to\":{y.1}}}"
 }
 
 // What's printed for such a frame, by which arms pick.
@@ -387,9 +351,9 @@ fn report_of(winners: [Winner]) -> CommandResult {
 }
 
 fn beside_across_and_touching() -> Text {
-  pair(jaws("0", "45"), jaws("40", "45"))
-    + pair(jaws("0", "45"), jaws("0", "-45"))
-    + pair(jaws("0", "90"), jaws("20", "-90"))
+  bolt_and_nut(by_center("0", "45"), by_center("40", "45"))
+    + bolt_and_nut(by_center("0", "45"), by_center("0", "-45"))
+    + bolt_and_nut(by_center("0", "90"), by_center("20", "-90"))
 }
 
 test "turned jaws conflict if they cross, but not if they lie side by side" with scenarios {
@@ -401,28 +365,28 @@ test "turned jaws conflict if they cross, but not if they lie side by side" with
 
 test "an angle runs from the x axis toward the y axis, in degrees or radians" with scenarios {
   bolts: List<Text> = [
-    jaws("0", "30"),
-    jaws("0", "-30"),
-    jaws("0", "0.5235987755982988", "radians"),
-    jaws("0", "210"),
-    jaws("0", "120", size: (20, 90)),
-    jaws("0", "-0.5235987755982988", "radians"),
+    by_center("0", "30"),
+    by_center("0", "-30"),
+    by_center("0", "0.5235987755982988", "radians"),
+    by_center("0", "210"),
+    by_center("0", "120", size: ("20", "90")),
+    by_center("0", "-0.5235987755982988", "radians"),
   ]
-  input = bolts.map(bolt => pair(bolt, between(("25", "35"), ("15", "25")))).join("")
+  input = bolts.map(bolt => bolt_and_nut(bolt, by_edges(("25", "35"), ("15", "25")))).join("")
   with_tool(() => {
     expect run_command("", input: input) == report_of([:left, :both, :left, :right, :left, :both])
   })
 }
 
 test "noise costs no grasp, and an overlap of 0.012 mm does" with scenarios {
-  input = pair(jaws("0", "30"), jaws("40", "30"))
-    + pair(jaws("0", "30"), jaws("39.976", "30"))
-    + pair(jaws("0", "30"), jaws("39.999", "30"))
-    + pair(
-      jaws("6.123233995736766e-17", "1.5707963267948966", "radians"),
-      between(("9.999999999999998", "50"), ("-45", "45")),
+  input = bolt_and_nut(by_center("0", "30"), by_center("40", "30"))
+    + bolt_and_nut(by_center("0", "30"), by_center("39.976", "30"))
+    + bolt_and_nut(by_center("0", "30"), by_center("39.999", "30"))
+    + bolt_and_nut(
+      by_center("6.123233995736766e-17", "1.5707963267948966", "radians"),
+      by_edges(("9.999999999999998", "50"), ("-45", "45")),
     )
-    + pair(jaws("0", "360"), between(("44.988", "80"), ("-10", "10")))
+    + bolt_and_nut(by_center("0", "360"), by_edges(("44.988", "80"), ("-10", "10")))
   with_tool(() => {
     expect run_command("", input: input) == report_of([:both, :right, :both, :both, :left])
   })
@@ -430,27 +394,33 @@ test "noise costs no grasp, and an overlap of 0.012 mm does" with scenarios {
 
 test "turned jaws are judged against footprints of any size" with scenarios {
   all = ("-9000000000000000", "9000000000000000")
-  input = pair(jaws("100000", "-360", size: (10_000, 1), y: "-100000"), between(all, all))
-    + pair(jaws("0", "45", size: (1, 1)), between(all, ("0", "0.001")))
-    + pair(jaws("0", "30"), between(("44", all.1), all))
-    + pair(jaws("0", "6.2832", "radians", (10_000, 10_000)), jaws("0", "17", size: (1, 1)))
+  input = bolt_and_nut(
+    by_center("100000", "-360", size: ("10000", "1"), y: "-100000"),
+    by_edges(all, all),
+  )
+    + bolt_and_nut(by_center("0", "45", size: ("1", "1")), by_edges(all, ("0", "0.001")))
+    + bolt_and_nut(by_center("0", "30"), by_edges(("44", all.1), all))
+    + bolt_and_nut(
+      by_center("0", "6.2832", "radians", ("10000", "10000")),
+      by_center("0", "17", size: ("1", "1")),
+    )
   with_tool(() => {
     expect run_command("", input: input) == report_of([:left, :right, :both, :right])
   })
 }
 
 test "a release revives turned jaws, and those on one object are still rivals" with scenarios {
-  first = frame_of([
-    grasp_for(:left, "gear", 0.9, jaws("0", "45") + `,"pick_fails":true`),
-    grasp_for(:right, "nut", 0.8, jaws("10", "135")),
-    grasp_for(:left, "gear", 0.5, jaws("10", "0")),
-    grasp_for(:left, "gear", 0.4, jaws("50", "135")),
+  first = frame([
+    grasp_on("gear", by_center("0", "45"), "0.9", reach: [:left], pick_fails: true),
+    grasp_on("nut", by_center("10", "135"), "0.8", reach: [:right]),
+    grasp_on("gear", by_center("10", "0"), "0.5", reach: [:left]),
+    grasp_on("gear", by_center("50", "135"), "0.4", reach: [:left]),
   ])
-  second = frame_of([
-    grasp_for(:left, "bolt", 0.9, jaws("0", "45")),
-    grasp_for(:left, "bolt", 0.8, jaws("200", "10")),
-    grasp_for(:left, "washer", 0.7, jaws("-40", "45")),
-  ]).replace(`"reach":["left"],`, "")
+  second = frame([
+    grasp_on("bolt", by_center("0", "45"), "0.9"),
+    grasp_on("bolt", by_center("200", "10"), "0.8"),
+    grasp_on("washer", by_center("-40", "45"), "0.7"),
+  ])
   stdout = """
     frame 1
       left failed with grasp 1 (gear)
@@ -475,8 +445,8 @@ test "a release revives turned jaws, and those on one object are still rivals" w
 }
 
 test "turned jaws with two angles make a bad frame" with scenarios {
-  input = pair(jaws("0", "45"), jaws("40", "45"))
-    + frame_of([grasp_for(:left, "bolt", 0.9, jaws("0", `30,"radians":0.5236`))])
+  input = bolt_and_nut(by_center("0", "45"), by_center("40", "45"))
+    + frame([grasp_on("bolt", by_center("0", `30,"radians":0.5236`), reach: [:left])])
   reason = `"grasps[0].footprint": must have exactly one of degrees and radians`
   with_tool(() => {
     expect run_command("", input: input) == CommandResult {
@@ -497,8 +467,9 @@ test "with --bounding-boxes, turned jaws that lie side by side conflict too" wit
 }
 
 test "the option leaves edges exact, and still judges a box by depth" with scenarios {
-  nut = between(("44.999", "80"), ("-10", "10"))
-  input = pair(between(("-45", "45"), ("-10", "10")), nut) + pair(jaws("0", "0"), nut)
+  nut = by_edges(("44.999", "80"), ("-10", "10"))
+  input = bolt_and_nut(by_edges(("-45", "45"), ("-10", "10")), nut)
+    + bolt_and_nut(by_center("0", "0"), nut)
   with_tool(() => {
     expect run_command(each("", "--bounding-boxes"), input: input) == report_of([:left, :both])
   })
@@ -506,24 +477,25 @@ test "the option leaves edges exact, and still judges a box by depth" with scena
 
 test "the option refuses the same frames, whatever the size of their boxes" with scenarios {
   option = each("", "--bounding-boxes")
-  largest = jaws("100000", "45", size: (10_000, 10_000), y: "-100000")
+  largest = by_center("100000", "45", size: ("10000", "10000"), y: "-100000")
   in_meters = `{"center":{"x":0.12,"y":0.06},"length":90,"width":0.02,"degrees":30}`
   with_tool(() => {
-    expect run_command(option, input: pair(largest, largest).repeat(2))
+    expect run_command(option, input: bolt_and_nut(largest, largest).repeat(2))
       == report_of([:left, :right])
-    expect run_command(option, input: pair(jaws("0", "30"), in_meters)) == CommandResult {
-      exit_code: 1,
-      stderr: "grasp-claims: line 1: \"grasps[1].footprint.width\": must be 1 to 10,000\n",
-    }
+    expect run_command(option, input: bolt_and_nut(by_center("0", "30"), in_meters))
+      == CommandResult {
+        exit_code: 1,
+        stderr: "grasp-claims: line 1: \"grasps[1].footprint.width\": must be 1 to 10,000\n",
+      }
   })
 }
 
 test "with --margin 2, jaws that are given by edges need just 4 mm between them" with scenarios {
-  bolt = between(("0", "40"), ("0", "20"))
-  input = pair(bolt, between(("44", "84"), ("0", "20")))
-    + pair(bolt, between(("43.999", "84"), ("0", "20")))
-    + pair(bolt, between(("43.5", "84"), ("23.5", "44")))
-    + pair(bolt, between(("0", "40"), ("-24", "-4")))
+  bolt = by_edges(("0", "40"))
+  input = bolt_and_nut(bolt, by_edges(("44", "84")))
+    + bolt_and_nut(bolt, by_edges(("43.999", "84")))
+    + bolt_and_nut(bolt, by_edges(("43.5", "84"), ("23.5", "44")))
+    + bolt_and_nut(bolt, by_edges(("0", "40"), ("-24", "-4")))
   option = "--margin{each(" 2", "=2", " 2.0000", " +2", " 20e-1", " 9 --margin 2")}"
   with_tool(() => {
     expect run_command(option, input: input) == report_of([:both, :right, :left, :both])
@@ -531,9 +503,9 @@ test "with --margin 2, jaws that are given by edges need just 4 mm between them"
 }
 
 test "a margin of 0 is no margin" with scenarios {
-  bolt = between(("0", "40"), ("0", "20"))
-  input = pair(bolt, between(("40", "80"), ("0", "20")))
-    + pair(bolt, between(("39.999", "80"), ("0", "20")))
+  bolt = by_edges(("0", "40"))
+  input =
+    bolt_and_nut(bolt, by_edges(("40", "80"))) + bolt_and_nut(bolt, by_edges(("39.999", "80")))
   with_tool(() => {
     scenarios.write_file("bin.jsonl", input)
     expect run_command("--margin 0 bin.jsonl") == report_of([:both, :right])
@@ -542,18 +514,18 @@ test "a margin of 0 is no margin" with scenarios {
 }
 
 test "turned jaws keep a margin at their sides and at their ends" with scenarios {
-  input = pair(jaws("0", "45"), jaws("-17.692", "45", y: "17.692"))
-    + pair(jaws("0", "45"), jaws("-17.656", "45", y: "17.656"))
-    + pair(jaws("0", "30"), jaws("82.29", "30", y: "47.51"))
-    + pair(jaws("0", "30"), jaws("82.246", "30", y: "47.485"))
+  input = bolt_and_nut(by_center("0", "45"), by_center("-17.692", "45", y: "17.692"))
+    + bolt_and_nut(by_center("0", "45"), by_center("-17.656", "45", y: "17.656"))
+    + bolt_and_nut(by_center("0", "30"), by_center("82.29", "30", y: "47.51"))
+    + bolt_and_nut(by_center("0", "30"), by_center("82.246", "30", y: "47.485"))
   with_tool(() => {
     expect run_command("--margin 2.5", input: input) == report_of([:both, :right, :both, :right])
   })
 }
 
 test "a margin applies to both forms in one frame, and may follow the file" with scenarios {
-  input = pair(jaws("0", "90"), between(("12.25", "50"), ("-10", "10")))
-    + pair(jaws("0", "90"), between(("12.23", "50"), ("-10", "10")))
+  input = bolt_and_nut(by_center("0", "90"), by_edges(("12.25", "50"), ("-10", "10")))
+    + bolt_and_nut(by_center("0", "90"), by_edges(("12.23", "50"), ("-10", "10")))
   with_tool(() => {
     scenarios.write_file("bin.jsonl", input)
     expect run_command("bin.jsonl --margin 1.125") == report_of([:both, :right])
@@ -561,11 +533,11 @@ test "a margin applies to both forms in one frame, and may follow the file" with
 }
 
 test "a release revives a grasp that was only within the margin" with scenarios {
-  input = frame_of([
-    grasp_for(:left, "bolt", 0.9, between(("0", "40"), ("0", "20")) + `,"pick_fails":true`),
-    grasp_for(:right, "nut", 0.8, between(("43", "83"), ("0", "20"))),
-    grasp_for(:left, "gear", 0.7, between(("86", "126"), ("0", "20"))),
-    grasp_for(:left, "washer", 0.6, between(("0", "39"), ("-30", "-10"))),
+  input = frame([
+    grasp_on("bolt", by_edges(("0", "40")), "0.9", reach: [:left], pick_fails: true),
+    grasp_on("nut", by_edges(("43", "83")), "0.8", reach: [:right]),
+    grasp_on("gear", by_edges(("86", "126")), "0.7", reach: [:left]),
+    grasp_on("washer", by_edges(("0", "39"), ("-30", "-10")), "0.6", reach: [:left]),
   ])
   stdout = """
     frame 1
@@ -586,9 +558,9 @@ test "a release revives a grasp that was only within the margin" with scenarios 
 }
 
 test "a bounding box keeps the margin around its jaws" with scenarios {
-  input = pair(jaws("0", "45"), jaws("80.8", "45"))
-    + pair(jaws("0", "45"), jaws("90", "45"))
-    + pair(jaws("0", "90"), jaws("24", "90"))
+  input = bolt_and_nut(by_center("0", "45"), by_center("80.8", "45"))
+    + bolt_and_nut(by_center("0", "45"), by_center("90", "45"))
+    + bolt_and_nut(by_center("0", "90"), by_center("24", "90"))
   with_tool(() => {
     expect run_command("--bounding-boxes --margin 2", input: input)
       == report_of([:left, :both, :both])
@@ -597,7 +569,10 @@ test "a bounding box keeps the margin around its jaws" with scenarios {
 
 // These squares' corners are 5.36 mm apart, so boxes that were widened afterward wouldn't meet.
 test "a bounding box holds the corners of the widened jaws" with scenarios {
-  input = pair(jaws("0", "45", size: (10, 10)), jaws("19.5", "45", size: (10, 10))).repeat(2)
+  input = bolt_and_nut(
+    by_center("0", "45", size: ("10", "10")),
+    by_center("19.5", "45", size: ("10", "10")),
+  ).repeat(2)
   with_tool(() => {
     expect run_command("--margin 2{each("", " --bounding-boxes")}", input: input)
       == report_of([:left, :right])
@@ -606,15 +581,19 @@ test "a bounding box holds the corners of the widened jaws" with scenarios {
 
 test "the recording's limits apply before the margin is added" with scenarios {
   option = "--margin 1000{each("", " --bounding-boxes")}"
-  largest = jaws("100000", "0", size: (10_000, 10_000), y: "-100000")
+  largest = by_center("100000", "0", size: ("10000", "10000"), y: "-100000")
   all = ("-9223372036854775", "9223372036854775")
-  input =
-    pair(largest, between(("107000", all.1), all)) + pair(largest, between(("106999", all.1), all))
+  input = bolt_and_nut(largest, by_edges(("107000", all.1), all))
+    + bolt_and_nut(largest, by_edges(("106999", all.1), all))
   with_tool(() => {
     expect run_command(option, input: input) == report_of([:both, :right])
-    for bad in [jaws("0", "0", size: each((90, 0), (10_001, 20))), between(("5", "5"), all)] {
-      refused = run_command(option, input: pair(largest, bad))
-      expect refused.exit_code == 1 and refused == run_command("", input: pair(largest, bad))
+    for bad in [
+      by_center("0", "0", size: each(("90", "0"), ("10001", "20"))),
+      by_edges(("5", "5"), all),
+    ] {
+      refused = run_command(option, input: bolt_and_nut(largest, bad))
+      expect refused.exit_code == 1
+        and refused == run_command("", input: bolt_and_nut(largest, bad))
     }
   })
 }
@@ -638,7 +617,7 @@ test "a wrong margin is refused even if a good one follows it" with scenarios {
   value = each("x", "2000")
   stderr = "grasp-claims: --margin{margin_error(value)} (see --help)\n"
   with_tool(() => {
-    expect run_command("--margin {value} --margin 2", input: bolt_beside())
+    expect run_command("--margin {value} --margin 2", input: both_pick())
       == CommandResult { exit_code: 2, stderr }
   })
 }
@@ -663,7 +642,7 @@ test "a replay starts just when every margin is valid, and the last counts" (giv
     .join(" ")
 
   // The jaws are 10 mm apart in one frame, and 3 mm in the other.
-  input = bolt_beside() + bolt_beside(between(("13", "30"), ("0", "10")))
+  input = both_pick() + bolt_and_nut(by_edges(("0", "10")), by_edges(("13", "30")))
   expected = match given.map(((margin, _)) => margin).first_where(margin => not margin.is_valid) {
     some(wrong) => CommandResult {
       exit_code: 2,
@@ -707,7 +686,7 @@ fn read_outcomes(text: Str) -> List<Outcome> {
 
 // Checks that each printed frame is one that the model allows, and that the totals are theirs.
 fn expect_true_report(frames: [List<Sample>]) {
-  stdout = run_command("", input: frames.map(samples => frame(grasps_of(samples))).join("")).stdout
+  stdout = run_command("", input: frames.map(frame_of_samples).join("")).stdout
   (body, summary) = stdout.cut_text("total for ")
   printed = body.split_text("frame ").list()[1..].map(read_outcomes)
   expect printed.size == frames.size
@@ -758,11 +737,6 @@ test "a bad frame ends the replay, with its line and no totals" with scenarios {
   })
 }
 
-// A good frame, for the next tests to spoil. The nut's footprint is as it's written.
-fn bolt_beside(nut: Str = `{"x":{"from":20,"to":30},"y":{"from":0,"to":10}}`) -> Text {
-  pair(between(("0", "10"), ("0", "10")), nut)
-}
-
 // What's printed if the frame after that one is refused.
 fn second_refused(reason: Str) -> CommandResult {
   stdout = "frame 1\n{Winner.both.lines}\n"
@@ -770,10 +744,10 @@ fn second_refused(reason: Str) -> CommandResult {
 }
 
 test "a repeated field's error has its path, even if both values are the same" with scenarios {
-  two_angles = bolt_beside(jaws("120", `30,"degrees":45`, y: "60"))
-  two_ends = bolt_beside(between(("20", `30,"to":30`), ("0", "10")))
+  two_angles = bolt_and_nut(by_edges(("0", "10")), by_center("120", `30,"degrees":45`, y: "60"))
+  two_ends = bolt_and_nut(by_edges(("0", "10")), by_edges(("20", `30,"to":30`)))
   with_tool(() => {
-    expect run_command("", input: bolt_beside() + two_angles)
+    expect run_command("", input: both_pick() + two_angles)
       == second_refused(`"grasps[1].footprint.degrees": is repeated`)
     expect run_command("", input: two_ends) == CommandResult {
       exit_code: 1,
@@ -783,9 +757,9 @@ test "a repeated field's error has its path, even if both values are the same" w
 }
 
 test "a bare NaN or Infinity in place of a number has its path in the error" with scenarios {
-  no_start = bolt_beside(between(("-Infinity", "30"), ("0", "10")))
+  no_start = bolt_and_nut(by_edges(("0", "10")), by_edges(("-Infinity", "30")))
   with_tool(() => {
-    expect run_command("", input: bolt_beside() + bolt_beside().replace("0.8", "NaN"))
+    expect run_command("", input: both_pick() + both_pick().replace("0.8", "NaN"))
       == second_refused(`"grasps[1].score": must be a finite number`)
     expect run_command("", input: no_start) == CommandResult {
       exit_code: 1,
@@ -795,7 +769,7 @@ test "a bare NaN or Infinity in place of a number has its path in the error" wit
 }
 
 test "an object may be named NaN in quotes, and without them gets no advice" with scenarios {
-  named = bolt_beside().replace("bolt", "NaN").replace("nut", "Infinity")
+  named = both_pick().replace("bolt", "NaN").replace("nut", "Infinity")
   reason = "must be JSON, which doesn't allow NaN or Infinity, but has one at byte 21"
   with_tool(() => {
     expect run_command("", input: named + named.replace(`"NaN"`, "NaN")) == CommandResult {

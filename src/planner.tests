@@ -1,6 +1,6 @@
 import sim
-import ./model { can_end_with, clash }
-import ./samples { Sample, Samples, chain, exchange_arms, grasp_at, grasps_of }
+import ./tests/helpers/model { can_end_with, clash }
+import ./tests/helpers/samples { Sample, Samples, chain, exchange_arms, grasp_at, grasps_of }
 
 // Whether no two live claims conflict, and just their untried rivals are voided.
 fn keeps_the_rules(samples: [Sample], statuses: [board.Status]) -> Bool {

@@ -1,6 +1,6 @@
 import ./direction { Direction }
 import ./edges { Extent, Edges, Millimeters }
-import ./samples { grasp_at }
+import ./tests/helpers/samples { grasp_at }
 import ./turned { Center, Turned }
 
 const bolt = `{"grasps":[{"object":"bolt","score":0.5,`

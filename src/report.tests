@@ -1,5 +1,5 @@
 import ./choice { Collision }
-import ./samples { grasp_at }
+import ./tests/helpers/samples { grasp_at }
 
 fn grasps() -> List<Grasp> {
   [

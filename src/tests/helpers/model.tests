@@ -1,8 +1,8 @@
 // A slow model of the spec, which shares no logic with the program. It only records the claims and
 // the failures, and works out what's voided whenever it's asked.
-import ./choice { Collision }
-import ./grasp { Arm }
-import ./planner { Outcome }
+import ../../choice { Collision }
+import ../../grasp { Arm }
+import ../../planner { Outcome }
 import ./samples { Sample }
 
 fn floor_tiles(sample: Sample) -> List<(Int, Int)> {

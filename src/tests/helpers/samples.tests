@@ -1,7 +1,7 @@
 // Grasps for the other tests.
-import ./edges { Extent, Edges, Millimeters }
-import ./footprint { Footprint }
-import ./grasp { Arm, Grasp }
+import ../../edges { Extent, Edges, Millimeters }
+import ../../footprint { Footprint }
+import ../../grasp { Arm, Grasp }
 
 // A grasp whose jaws cover `from` to `to` along a strip of the bin floor.
 pub fn grasp_at(
