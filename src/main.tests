@@ -1,12 +1,12 @@
 // These tests run the real main on a simulated machine.
 import server/scenarios { CommandResult, run_command, start_command }
-import ./choice { Collision }
 import ./grasp { Arm }
 import ./tests/helpers/frames {
   bolt_and_nut, by_center, by_edges, frame, frame_of_samples, grasp_on,
 }
 import ./tests/helpers/model { can_end_with }
 import ./planner { Outcome }
+import ./tests/helpers/reports { grasps_named, printed_frames, read_frames, refused_at, report_of }
 import ./tests/helpers/samples { Sample, Samples, chain, exchange_arms }
 
 // The arms want different grasps, whose jaws only touch, so their order makes no difference.
@@ -169,8 +169,7 @@ test "neither arm is favored, whatever frames came before" (frames: Frames) with
     .map(frame_of_samples)
     .join("")
   with_tool(() => {
-    (body, _) = run_command("", input: input).stdout.cut_text("total for ")
-    printed = body.split_text("frame ").list()[1..].map(read_outcomes)
+    printed = read_frames(run_command("", input: input).stdout)
     expect printed.size == 2 * frames.size
     for pair in printed.chunks(2) {
       [left, right] = pair[0] else panic("each arm has an outcome")
@@ -210,44 +209,16 @@ test "jaws that only touch once they're rounded don't conflict" with scenarios {
     by_edges(("6.123233995736766e-17", "10.000000000000002")),
     by_edges(("9.999999999999998", "137.48291015625")),
   ) + bolt_and_nut(by_edges(("0", "1.0004999")), by_edges(("9.995e-1", "50")))
-  stdout = """
-    frame 1
-      left picked with grasp 1 (bolt)
-      right picked with grasp 2 (nut)
-    frame 2
-      left picked with grasp 1 (bolt)
-      right picked with grasp 2 (nut)
-    total for 2 frames
-      left: 2 picks, 0 failed picks, 0 collisions avoided, 0 grasps lost
-      right: 2 picks, 0 failed picks, 0 collisions avoided, 0 grasps lost
-
-    """
   with_tool(() => {
-    expect run_command("", input: input) == CommandResult { stdout }
+    expect run_command("", input: input) == report_of([:both, :both])
   })
 }
 
 test "jaws that overlap by half a thousandth conflict if it rounds outward" with scenarios {
   input = bolt_and_nut(by_edges(("0", "1.0005")), by_edges(("1", "50")))
     + bolt_and_nut(by_edges(("-40", "-1")), by_edges(("-1.0005", "50")))
-  stdout = """
-    frame 1
-      left picked with grasp 1 (bolt)
-      right picked nothing
-        avoided a collision: it wanted grasp 2 (nut) while left held grasp 1 (bolt)
-        lost to left: grasp 2 (nut)
-    frame 2
-      left picked nothing
-        avoided a collision: it wanted grasp 1 (bolt) while right held grasp 2 (nut)
-        lost to right: grasp 1 (bolt)
-      right picked with grasp 2 (nut)
-    total for 2 frames
-      left: 1 pick, 0 failed picks, 1 collision avoided, 1 grasp lost
-      right: 1 pick, 0 failed picks, 1 collision avoided, 1 grasp lost
-
-    """
   with_tool(() => {
-    expect run_command("", input: input) == CommandResult { stdout }
+    expect run_command("", input: input) == report_of([:left, :right])
   })
 }
 
@@ -255,19 +226,15 @@ test "a footprint that rounds to no area, or an edge that's too large, is refuse
   with_tool(() => {
     input = frame([grasp_on("bolt", by_edges(("5.0004", "5.0005")), reach: [:left])])
       + frame([grasp_on("bolt", by_edges(("5.0001", "5.0004")), reach: [:left])])
-    expect run_command("", input: input) == CommandResult {
-      exit_code: 1,
-      stdout: "frame 1\n  left picked with grasp 1 (bolt)\n  right picked nothing\n",
-      stderr: "grasp-claims: line 2: \"grasps[0].footprint.x\": must start below where it ends\n",
-    }
+    expect run_command("", input: input) == refused_at(
+      2,
+      `"grasps[0].footprint.x": must start below where it ends`,
+      "frame 1\n  left picked with grasp 1 (bolt)\n  right picked nothing\n",
+    )
 
     expect run_command("", input: frame([
       grasp_on("bolt", by_edges(("0", "1e30")), reach: [:left]),
-    ]))
-      == CommandResult {
-        exit_code: 1,
-        stderr: "grasp-claims: line 1: \"grasps[0].footprint.x.to\": is out of range\n",
-      }
+    ])) == refused_at(1, `"grasps[0].footprint.x.to": is out of range`)
   })
 }
 
@@ -313,41 +280,6 @@ test "scores whose nearest floats are neighbors aren't a tie" with scenarios {
   with_tool(() => {
     expect picked_of(low, high) == [1] and picked_of(high, low) == [0]
   })
-}
-
-// What's printed for such a frame, by which arms pick.
-table Winner | lines: Str {
-  both       | "  left picked with grasp 1 (bolt)\n  right picked with grasp 2 (nut)"
-  left       | left_voids_the_nut
-  right      | right_voids_the_bolt
-}
-
-const left_voids_the_nut = """
-    left picked with grasp 1 (bolt)
-    right picked nothing
-      avoided a collision: it wanted grasp 2 (nut) while left held grasp 1 (bolt)
-      lost to left: grasp 2 (nut)
-  """
-
-const right_voids_the_bolt = """
-    left picked nothing
-      avoided a collision: it wanted grasp 1 (bolt) while right held grasp 2 (nut)
-      lost to right: grasp 1 (bolt)
-    right picked with grasp 2 (nut)
-  """
-
-fn report_of(winners: [Winner]) -> CommandResult {
-  var stdout = ""
-  for index, winner in winners { stdout.add("frame {index + 1}\n{winner.lines}\n") }
-  stdout.add("total for {winners.size} frames\n")
-  for arm in Arm.all {
-    losses = winners.count(winner => winner.name == arm.other().name)
-    stdout.add("  {arm}: {(winners.size - losses).with_noun("pick", "picks")}, 0 failed picks, ")
-    stdout.add("{losses.with_noun("collision", "collisions")} avoided, ")
-    stdout.add("{losses.with_noun("grasp", "grasps")} lost\n")
-  }
-
-  CommandResult { stdout }
 }
 
 fn beside_across_and_touching() -> Text {
@@ -449,11 +381,7 @@ test "turned jaws with two angles make a bad frame" with scenarios {
     + frame([grasp_on("bolt", by_center("0", `30,"radians":0.5236`), reach: [:left])])
   reason = `"grasps[0].footprint": must have exactly one of degrees and radians`
   with_tool(() => {
-    expect run_command("", input: input) == CommandResult {
-      exit_code: 1,
-      stdout: "frame 1\n{Winner.both.lines}\n",
-      stderr: "grasp-claims: line 2: {reason}\n",
-    }
+    expect run_command("", input: input) == refused_at(2, reason, printed_frames([:both]))
   })
 }
 
@@ -483,10 +411,7 @@ test "the option refuses the same frames, whatever the size of their boxes" with
     expect run_command(option, input: bolt_and_nut(largest, largest).repeat(2))
       == report_of([:left, :right])
     expect run_command(option, input: bolt_and_nut(by_center("0", "30"), in_meters))
-      == CommandResult {
-        exit_code: 1,
-        stderr: "grasp-claims: line 1: \"grasps[1].footprint.width\": must be 1 to 10,000\n",
-      }
+      == refused_at(1, `"grasps[1].footprint.width": must be 1 to 10,000`)
   })
 }
 
@@ -658,40 +583,14 @@ test "a replay starts just when every margin is valid, and the last counts" (giv
   with_tool(() => { expect run_command(args, input: input) == expected })
 }
 
-// The indexes of the grasps that a line of the report names.
-fn grasps_named(line: Str) -> List<Size> {
-  line.words().filter_map(word => Size.of((try word.to_int()) - 1))
-}
-
-// Reads the lines that were printed for one frame back into an outcome for each arm.
-fn read_outcomes(text: Str) -> List<Outcome> {
-  var outcomes = Arm.all.map(arm => Outcome { arm }), arm = Arm.left
-  for line in text.lines()[1..] {
-    words = line.words().list()
-    named = grasps_named(line)
-    arm = Arm.from_name(words[0]) else arm
-    edit outcome = outcomes[Int(arm)]
-    match words {
-      [_, "failed", "with", ..] => outcome.failed.push(named[0])
-      [_, "picked", "with", ..] => outcome.picked = named[0]
-      [_, "picked", "nothing"] => {}
-      ["avoided", ..] => outcome.avoided.push(Collision { wanted: named[0], held: named[1] })
-      ["lost", ..] => outcome.lost.extend(named)
-      else => panic("a line that isn't part of a frame: {line}")
-    }
-  }
-
-  outcomes
-}
-
 // Checks that each printed frame is one that the model allows, and that the totals are theirs.
 fn expect_true_report(frames: [List<Sample>]) {
   stdout = run_command("", input: frames.map(frame_of_samples).join("")).stdout
-  (body, summary) = stdout.cut_text("total for ")
-  printed = body.split_text("frame ").list()[1..].map(read_outcomes)
+  printed = read_frames(stdout)
   expect printed.size == frames.size
   for index, samples in frames { expect can_end_with(samples, printed[index]) }
 
+  (_, summary) = stdout.cut_text("total for ")
   totals = (summary else "").lines()[1..]
   for arm in Arm.all {
     own = printed.map(outcomes => outcomes[Int(arm)])
@@ -716,31 +615,14 @@ test "so does the report of some crowded frames" with scenarios {
 }
 
 test "an empty recording has totals of zero" with scenarios {
-  stdout = """
-    total for 0 frames
-      left: 0 picks, 0 failed picks, 0 collisions avoided, 0 grasps lost
-      right: 0 picks, 0 failed picks, 0 collisions avoided, 0 grasps lost
-
-    """
-  with_tool(() => {
-    expect run_command("", input: "") == CommandResult { stdout }
-  })
+  with_tool(() => { expect run_command("", input: "") == report_of([]) })
 }
 
 test "a bad frame ends the replay, with its line and no totals" with scenarios {
   with_tool(() => {
-    expect run_command("", input: "{side_by_side()}\n\{}\n{side_by_side()}") == CommandResult {
-      exit_code: 1,
-      stdout: side_by_side_report,
-      stderr: "grasp-claims: line 3: \"grasps\": is needed\n",
-    }
+    expect run_command("", input: "{side_by_side()}\n\{}\n{side_by_side()}")
+      == refused_at(3, `"grasps": is needed`, side_by_side_report)
   })
-}
-
-// What's printed if the frame after that one is refused.
-fn second_refused(reason: Str) -> CommandResult {
-  stdout = "frame 1\n{Winner.both.lines}\n"
-  CommandResult { exit_code: 1, stdout, stderr: "grasp-claims: line 2: {reason}\n" }
 }
 
 test "a repeated field's error has its path, even if both values are the same" with scenarios {
@@ -748,11 +630,9 @@ test "a repeated field's error has its path, even if both values are the same" w
   two_ends = bolt_and_nut(by_edges(("0", "10")), by_edges(("20", `30,"to":30`)))
   with_tool(() => {
     expect run_command("", input: both_pick() + two_angles)
-      == second_refused(`"grasps[1].footprint.degrees": is repeated`)
-    expect run_command("", input: two_ends) == CommandResult {
-      exit_code: 1,
-      stderr: "grasp-claims: line 1: \"grasps[1].footprint.x.to\": is repeated\n",
-    }
+      == refused_at(2, `"grasps[1].footprint.degrees": is repeated`, printed_frames([:both]))
+    expect run_command("", input: two_ends)
+      == refused_at(1, `"grasps[1].footprint.x.to": is repeated`)
   })
 }
 
@@ -760,11 +640,9 @@ test "a bare NaN or Infinity in place of a number has its path in the error" wit
   no_start = bolt_and_nut(by_edges(("0", "10")), by_edges(("-Infinity", "30")))
   with_tool(() => {
     expect run_command("", input: both_pick() + both_pick().replace("0.8", "NaN"))
-      == second_refused(`"grasps[1].score": must be a finite number`)
-    expect run_command("", input: no_start) == CommandResult {
-      exit_code: 1,
-      stderr: "grasp-claims: line 1: \"grasps[1].footprint.x.from\": must be a finite number\n",
-    }
+      == refused_at(2, `"grasps[1].score": must be a finite number`, printed_frames([:both]))
+    expect run_command("", input: no_start)
+      == refused_at(1, `"grasps[1].footprint.x.from": must be a finite number`)
   })
 }
 
@@ -772,11 +650,11 @@ test "an object may be named NaN in quotes, and without them gets no advice" wit
   named = both_pick().replace("bolt", "NaN").replace("nut", "Infinity")
   reason = "must be JSON, which doesn't allow NaN or Infinity, but has one at byte 21"
   with_tool(() => {
-    expect run_command("", input: named + named.replace(`"NaN"`, "NaN")) == CommandResult {
-      exit_code: 1,
-      stdout: "frame 1\n  left picked with grasp 1 (NaN)\n  right picked with grasp 2 (Infinity)\n",
-      stderr: "grasp-claims: line 2: {reason}\n",
-    }
+    expect run_command("", input: named + named.replace(`"NaN"`, "NaN")) == refused_at(
+      2,
+      reason,
+      "frame 1\n  left picked with grasp 1 (NaN)\n  right picked with grasp 2 (Infinity)\n",
+    )
   })
 }
 
