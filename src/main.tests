@@ -1,13 +1,14 @@
-// These tests run the real main on a simulated machine.
+// The command's input, output and exit codes. Its other tests are in src/tests, by topic.
 import server/scenarios { CommandResult, run_command, start_command }
-import ./grasp { Arm }
-import ./tests/helpers/frames {
-  bolt_and_nut, by_center, by_edges, frame, frame_of_samples, grasp_on,
+import ./tests/helpers/frames { bolt_and_nut, by_center, by_edges, frame, grasp_on }
+import ./tests/helpers/reports { grasps_named, printed_frames, refused_at, report_of }
+
+// Runs the scene on a simulated machine that has the real command and these files. Tasks run there
+// in their usual order, so the arm that starts a frame claims first. Every test that expects one
+// arm to win a contested grasp relies on that.
+pub fn with_tool(files: [(Str, [u8])] = [], scene: fn()) {
+  scenarios.run(main, autostart: false, files: files, scene)
 }
-import ./tests/helpers/model { can_end_with }
-import ./planner { Outcome }
-import ./tests/helpers/reports { grasps_named, printed_frames, read_frames, refused_at, report_of }
-import ./tests/helpers/samples { Sample, Samples, chain, exchange_arms }
 
 // The arms want different grasps, whose jaws only touch, so their order makes no difference.
 fn side_by_side() -> Text {
@@ -28,10 +29,6 @@ const side_by_side_report = """
 
   """
 
-fn with_tool(scene: fn()) {
-  scenarios.run(main, autostart: false, files: [("in", side_by_side())], scene)
-}
-
 test "it replays a file or standard input, and skips blank lines" with scenarios {
   stdout = side_by_side_report + """
     total for 1 frame
@@ -39,7 +36,7 @@ test "it replays a file or standard input, and skips blank lines" with scenarios
       right: 1 pick, 0 failed picks, 0 collisions avoided, 0 grasps lost
 
     """
-  with_tool(() => {
+  with_tool(files: [("in", side_by_side())], () => {
     expect run_command("in") == CommandResult { stdout }
     expect run_command("", input: "\r\n{side_by_side()} \n") == CommandResult { stdout }
   })
@@ -50,158 +47,6 @@ test "no claim or failure carries over to the next frame" with scenarios {
     expect run_command("", input: side_by_side().repeat(2)).stdout
       .starts_with(side_by_side_report + side_by_side_report.replace("frame 1", "frame 2"))
   })
-}
-
-test "when both arms want one object, either gets it and the other reports that" with scenarios {
-  input = frame([grasp_on("rod", by_edges(("0", "10"))), grasp_on("rod", by_edges(("50", "60")))])
-  with_tool(() => {
-    stdout = run_command("", input: input).stdout
-    (winner, loser) = if stdout.contains("left picked with") {
-      ("left", "right")
-    } else {
-      ("right", "left")
-    }
-
-    expect stdout.contains("  {winner} picked with grasp 1 (rod)\n")
-    expect stdout.contains("""
-        {loser} picked nothing
-          avoided a collision: it wanted grasp 1 (rod) while {winner} held grasp 1 (rod)
-          lost to {winner}: grasp 1 (rod), grasp 2 (rod)
-
-      """)
-    expect stdout.contains("{loser}: 0 picks, 0 failed picks, 1 collision avoided, 2 grasps lost\n")
-  })
-}
-
-// The next five tests run the tasks in their usual order, in which the starter claims first.
-fn one_bolt() -> Text { frame([grasp_on("bolt", by_edges(("0", "40")))]) }
-
-const left_gets_the_bolt = """
-    left picked with grasp 1 (bolt)
-    right picked nothing
-      avoided a collision: it wanted grasp 1 (bolt) while left held grasp 1 (bolt)
-      lost to left: grasp 1 (bolt)
-  """
-
-const right_gets_the_bolt = """
-    left picked nothing
-      avoided a collision: it wanted grasp 1 (bolt) while right held grasp 1 (bolt)
-      lost to right: grasp 1 (bolt)
-    right picked with grasp 1 (bolt)
-  """
-
-test "left starts the odd frames, and right the even ones" with scenarios {
-  stdout = """
-    frame 1
-    {left_gets_the_bolt}
-    frame 2
-    {right_gets_the_bolt}
-    frame 3
-    {left_gets_the_bolt}
-    frame 4
-    {right_gets_the_bolt}
-    total for 4 frames
-      left: 2 picks, 0 failed picks, 2 collisions avoided, 2 grasps lost
-      right: 2 picks, 0 failed picks, 2 collisions avoided, 2 grasps lost
-
-    """
-  with_tool(() => {
-    expect run_command("", input: one_bolt().repeat(4)) == CommandResult { stdout }
-  })
-}
-
-test "a frame with no grasps takes a turn, and a blank line doesn't" with scenarios {
-  stdout = """
-    frame 1
-    {left_gets_the_bolt}
-    frame 2
-    {right_gets_the_bolt}
-    frame 3
-      left picked nothing
-      right picked nothing
-    frame 4
-    {right_gets_the_bolt}
-    total for 4 frames
-      left: 1 pick, 0 failed picks, 2 collisions avoided, 2 grasps lost
-      right: 2 picks, 0 failed picks, 1 collision avoided, 1 grasp lost
-
-    """
-  with_tool(() => {
-    scenarios.write_file("bin.jsonl", "{one_bolt()}\n{one_bolt()}{frame([])}{one_bolt()}")
-    expect run_command("bin.jsonl") == CommandResult { stdout }
-  })
-}
-
-// The arm's first pick fails, and its claim is in the other arm's way until then.
-fn gear_for(arm: Arm) -> Text {
-  frame([
-    grasp_on("gear", by_edges(("100", "140")), "0.9", reach: [arm], pick_fails: true),
-    grasp_on("nut", by_edges(("130", "170")), "0.8", reach: [arm.other()]),
-    grasp_on("gear", by_edges(("90", "110")), "0.4", reach: [arm]),
-  ])
-}
-
-test "an even frame with a failed pick is played as an odd one is" with scenarios {
-  stdout = """
-    frame 1
-      left failed with grasp 1 (gear)
-      left picked with grasp 3 (gear)
-      right picked with grasp 2 (nut)
-        avoided a collision: it wanted grasp 2 (nut) while left held grasp 1 (gear)
-    frame 2
-      left picked with grasp 2 (nut)
-        avoided a collision: it wanted grasp 2 (nut) while right held grasp 1 (gear)
-      right failed with grasp 1 (gear)
-      right picked with grasp 3 (gear)
-    total for 2 frames
-      left: 2 picks, 1 failed pick, 1 collision avoided, 0 grasps lost
-      right: 2 picks, 1 failed pick, 1 collision avoided, 0 grasps lost
-
-    """
-  with_tool(() => {
-    expect run_command("", input: gear_for(:left) + gear_for(:right)) == CommandResult { stdout }
-  })
-}
-
-test "neither arm is favored, whatever frames came before" (frames: Frames) with scenarios {
-  input = frames
-    .flat_map(samples => [copy samples, exchange_arms(samples)])
-    .map(frame_of_samples)
-    .join("")
-  with_tool(() => {
-    printed = read_frames(run_command("", input: input).stdout)
-    expect printed.size == 2 * frames.size
-    for pair in printed.chunks(2) {
-      [left, right] = pair[0] else panic("each arm has an outcome")
-      expect pair[1] == [Outcome { ..right, arm: :left }, Outcome { ..left, arm: :right }]
-    }
-  })
-}
-
-const readme: [u8] = embed "../README.md"
-const sample_recording: [u8] = embed "../samples/bin.jsonl"
-
-test "the example in README.md runs as shown" with scenarios {
-  with_tool(() => {
-    scenarios.write_file("bin.jsonl", sample_recording)
-    shown = run_command("bin.jsonl").stdout.lines().map(line => "    {line}\n").join("")
-    expect readme.contains("That prints:\n\n{shown}\n")
-  })
-}
-
-const turned_recording: [u8] = embed "../samples/turned.jsonl"
-
-test "so do the examples of turned jaws, boxes and margins" with scenarios {
-  args = "{each("", "--bounding-boxes ", "--margin 4 ", "--margin 5 ")}samples/turned.jsonl"
-  scenarios.run(
-    main,
-    autostart: false,
-    files: [("samples/turned.jsonl", turned_recording.utf8_lossy())],
-    () => {
-      shown = run_command(args).stdout.lines().map(line => "    {line}\n").join("")
-      expect readme.contains("    $ tmp/main {args}\n{shown}\n")
-    },
-  )
 }
 
 test "jaws that only touch once they're rounded don't conflict" with scenarios {
@@ -532,7 +377,7 @@ table margin_error(value: Str) -> Str {
 test "a margin that's missing, out of range, too fine or no number is refused" with scenarios {
   value = each("", "1000.001", "-0.001", "0.0001", "2.5001", "1e30", "2mm", "NaN", "in")
   stderr = "grasp-claims: --margin{margin_error(value)} (see --help)\n"
-  with_tool(() => {
+  with_tool(files: [("in", frame([]))], () => {
     expect run_command("--margin {value}", input: frame([]))
       == CommandResult { exit_code: 2, stderr }
   })
@@ -581,37 +426,6 @@ test "a replay starts just when every margin is valid, and the last counts" (giv
   }
 
   with_tool(() => { expect run_command(args, input: input) == expected })
-}
-
-// Checks that each printed frame is one that the model allows, and that the totals are theirs.
-fn expect_true_report(frames: [List<Sample>]) {
-  stdout = run_command("", input: frames.map(frame_of_samples).join("")).stdout
-  printed = read_frames(stdout)
-  expect printed.size == frames.size
-  for index, samples in frames { expect can_end_with(samples, printed[index]) }
-
-  (_, summary) = stdout.cut_text("total for ")
-  totals = (summary else "").lines()[1..]
-  for arm in Arm.all {
-    own = printed.map(outcomes => outcomes[Int(arm)])
-    expect totals[Int(arm)].words().filter_map(word => word.to_int()) == [
-      own.count(outcome => outcome.picked is not none),
-      own.sum(outcome => outcome.failed.size),
-      own.sum(outcome => outcome.avoided.size),
-      own.sum(outcome => outcome.lost.size),
-    ]
-  }
-}
-
-type Frames = List<Samples> where it.size <= 3
-
-test "the printed frames agree with the model, and the totals with them" (frames: Frames)
-    with scenarios {
-  with_tool(() => expect_true_report(frames))
-}
-
-test "so does the report of some crowded frames" with scenarios {
-  with_tool(() => expect_true_report([chain(), chain()[..6], chain()[2..]]))
 }
 
 test "an empty recording has totals of zero" with scenarios {
@@ -666,7 +480,7 @@ test "a recording that can't be read exits with 2" with scenarios {
 }
 
 test "output that's lost exits with 3" with scenarios {
-  with_tool(() => {
+  with_tool(files: [("in", side_by_side())], () => {
     process = start_command("in")
     process.close_output()
     expect process.wait_for_exit(1m) == 3

@@ -42,6 +42,7 @@ pub data Sample {
 }
 
 pub type Samples = List<Sample> where it.size <= 7
+pub type Frames = List<Samples> where it.size <= 3
 
 fn extent(from: Place, size: Width) -> Extent {
   Extent { from: Millimeters.units(from * 1000), to: Millimeters.units((from + size) * 1000) }
