@@ -1,7 +1,7 @@
 // The command's input, output and exit codes. Its other tests are in src/tests, by topic.
 import server/scenarios { CommandResult, run_command, start_command }
-import ./tests/helpers/frames { bolt_and_nut, by_center, by_edges, frame, grasp_on }
-import ./tests/helpers/reports { grasps_named, printed_frames, refused_at, report_of }
+import ./tests/helpers/frames { bolt_and_nut, by_center, by_edges, frame, grasp_on, well_apart }
+import ./tests/helpers/reports { refused_at, report_of }
 
 // Runs the scene on a simulated machine that has the real command and these files. Tasks run there
 // in their usual order, so the arm that starts a frame claims first. Every test that expects one
@@ -18,8 +18,6 @@ fn side_by_side() -> Text {
     grasp_on("nut", by_edges(("10", "20")), "0.7"),
   ])
 }
-
-fn both_pick() -> Text { bolt_and_nut(by_edges(("0", "10")), by_edges(("20", "30"))) }
 
 const side_by_side_report = """
   frame 1
@@ -46,84 +44,6 @@ test "no claim or failure carries over to the next frame" with scenarios {
   with_tool(() => {
     expect run_command("", input: side_by_side().repeat(2)).stdout
       .starts_with(side_by_side_report + side_by_side_report.replace("frame 1", "frame 2"))
-  })
-}
-
-test "jaws that only touch once they're rounded don't conflict" with scenarios {
-  input = bolt_and_nut(
-    by_edges(("6.123233995736766e-17", "10.000000000000002")),
-    by_edges(("9.999999999999998", "137.48291015625")),
-  ) + bolt_and_nut(by_edges(("0", "1.0004999")), by_edges(("9.995e-1", "50")))
-  with_tool(() => {
-    expect run_command("", input: input) == report_of([:both, :both])
-  })
-}
-
-test "jaws that overlap by half a thousandth conflict if it rounds outward" with scenarios {
-  input = bolt_and_nut(by_edges(("0", "1.0005")), by_edges(("1", "50")))
-    + bolt_and_nut(by_edges(("-40", "-1")), by_edges(("-1.0005", "50")))
-  with_tool(() => {
-    expect run_command("", input: input) == report_of([:left, :right])
-  })
-}
-
-test "a footprint that rounds to no area, or an edge that's too large, is refused" with scenarios {
-  with_tool(() => {
-    input = frame([grasp_on("bolt", by_edges(("5.0004", "5.0005")), reach: [:left])])
-      + frame([grasp_on("bolt", by_edges(("5.0001", "5.0004")), reach: [:left])])
-    expect run_command("", input: input) == refused_at(
-      2,
-      `"grasps[0].footprint.x": must start below where it ends`,
-      "frame 1\n  left picked with grasp 1 (bolt)\n  right picked nothing\n",
-    )
-
-    expect run_command("", input: frame([
-      grasp_on("bolt", by_edges(("0", "1e30")), reach: [:left]),
-    ])) == refused_at(1, `"grasps[0].footprint.x.to": is out of range`)
-  })
-}
-
-test "scores that differ by less than a thousandth aren't equal" with scenarios {
-  input = frame([
-    grasp_on("bolt", by_edges(("0", "40")), "0.90001", reach: [:left]),
-    grasp_on("nut", by_edges(("50", "90")), "0.90002", reach: [:left]),
-  ])
-  with_tool(() => {
-    expect run_command("", input: input).stdout
-      .starts_with("frame 1\n  left picked with grasp 2 (nut)\n  right picked nothing\n")
-  })
-}
-
-// Which of two grasps on one gear is picked, by their scores as they're written.
-fn picked_of(first: Str, second: Str) -> List<Size> {
-  input = frame([
-    grasp_on("gear", by_edges(("0", "10")), first, reach: [:left]),
-    grasp_on("gear", by_edges(("20", "30")), second, reach: [:left]),
-  ])
-  stdout = run_command("", input: input).stdout
-  grasps_named(stdout.lines()[1])
-}
-
-test "scores that have the same nearest float are a tie, which the first wins" with scenarios {
-  (low, high) = each(
-    ("9007199254740992", "9007199254740993"),
-    ("9007199254740995", "9007199254740996"),
-    ("0.1", "0.10000000000000001"),
-    ("-0", "1e-400"),
-  )
-  with_tool(() => {
-    expect picked_of(low, high) == [0] and picked_of(high, low) == [0]
-  })
-}
-
-test "scores whose nearest floats are neighbors aren't a tie" with scenarios {
-  (low, high) = each(
-    ("0.5", "0.5000000000000001"),
-    ("9007199254740993", "9007199254740993.00000000000000000000000001"),
-    ("0", "5e-324"),
-  )
-  with_tool(() => {
-    expect picked_of(low, high) == [1] and picked_of(high, low) == [0]
   })
 }
 
@@ -218,15 +138,6 @@ test "a release revives turned jaws, and those on one object are still rivals" w
     """
   with_tool(() => {
     expect run_command("", input: first + second) == CommandResult { stdout }
-  })
-}
-
-test "turned jaws with two angles make a bad frame" with scenarios {
-  input = bolt_and_nut(by_center("0", "45"), by_center("40", "45"))
-    + frame([grasp_on("bolt", by_center("0", `30,"radians":0.5236`), reach: [:left])])
-  reason = `"grasps[0].footprint": must have exactly one of degrees and radians`
-  with_tool(() => {
-    expect run_command("", input: input) == refused_at(2, reason, printed_frames([:both]))
   })
 }
 
@@ -387,7 +298,7 @@ test "a wrong margin is refused even if a good one follows it" with scenarios {
   value = each("x", "2000")
   stderr = "grasp-claims: --margin{margin_error(value)} (see --help)\n"
   with_tool(() => {
-    expect run_command("--margin {value} --margin 2", input: both_pick())
+    expect run_command("--margin {value} --margin 2", input: well_apart())
       == CommandResult { exit_code: 2, stderr }
   })
 }
@@ -412,7 +323,7 @@ test "a replay starts just when every margin is valid, and the last counts" (giv
     .join(" ")
 
   // The jaws are 10 mm apart in one frame, and 3 mm in the other.
-  input = both_pick() + bolt_and_nut(by_edges(("0", "10")), by_edges(("13", "30")))
+  input = well_apart() + bolt_and_nut(by_edges(("0", "10")), by_edges(("13", "30")))
   expected = match given.map(((margin, _)) => margin).first_where(margin => not margin.is_valid) {
     some(wrong) => CommandResult {
       exit_code: 2,
@@ -436,39 +347,6 @@ test "a bad frame ends the replay, with its line and no totals" with scenarios {
   with_tool(() => {
     expect run_command("", input: "{side_by_side()}\n\{}\n{side_by_side()}")
       == refused_at(3, `"grasps": is needed`, side_by_side_report)
-  })
-}
-
-test "a repeated field's error has its path, even if both values are the same" with scenarios {
-  two_angles = bolt_and_nut(by_edges(("0", "10")), by_center("120", `30,"degrees":45`, y: "60"))
-  two_ends = bolt_and_nut(by_edges(("0", "10")), by_edges(("20", `30,"to":30`)))
-  with_tool(() => {
-    expect run_command("", input: both_pick() + two_angles)
-      == refused_at(2, `"grasps[1].footprint.degrees": is repeated`, printed_frames([:both]))
-    expect run_command("", input: two_ends)
-      == refused_at(1, `"grasps[1].footprint.x.to": is repeated`)
-  })
-}
-
-test "a bare NaN or Infinity in place of a number has its path in the error" with scenarios {
-  no_start = bolt_and_nut(by_edges(("0", "10")), by_edges(("-Infinity", "30")))
-  with_tool(() => {
-    expect run_command("", input: both_pick() + both_pick().replace("0.8", "NaN"))
-      == refused_at(2, `"grasps[1].score": must be a finite number`, printed_frames([:both]))
-    expect run_command("", input: no_start)
-      == refused_at(1, `"grasps[1].footprint.x.from": must be a finite number`)
-  })
-}
-
-test "an object may be named NaN in quotes, and without them gets no advice" with scenarios {
-  named = both_pick().replace("bolt", "NaN").replace("nut", "Infinity")
-  reason = "must be JSON, which doesn't allow NaN or Infinity, but has one at byte 21"
-  with_tool(() => {
-    expect run_command("", input: named + named.replace(`"NaN"`, "NaN")) == refused_at(
-      2,
-      reason,
-      "frame 1\n  left picked with grasp 1 (NaN)\n  right picked with grasp 2 (Infinity)\n",
-    )
   })
 }
 

@@ -55,3 +55,6 @@ pub fn frame_of_samples(samples: [Sample]) -> Text {
     grasp_on(sample.object.name, footprint, "{sample.score}", sample.reach.arms, sample.pick_fails)
   }))
 }
+
+// A frame in which both arms pick, unless a margin closes the 10 mm between their jaws.
+pub fn well_apart() -> Text { bolt_and_nut(by_edges(("0", "10")), by_edges(("20", "30"))) }
