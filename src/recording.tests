@@ -1,31 +1,38 @@
 import ./direction { Direction }
 import ./edges { Extent, Edges, Millimeters }
+import ./tests/helpers/frames { by_center, by_edges, frame, grasp_on }
 import ./tests/helpers/samples { grasp_at }
 import ./turned { Center, Turned }
 
-const bolt = `{"grasps":[{"object":"bolt","score":0.5,`
-  + `"footprint":{"x":{"from":-2.5,"to":10},"y":{"from":0,"to":10}}}]}`
+fn frame_with(footprint: Str) -> Text { frame([grasp_on("bolt", footprint)]) }
 
-// Why the frame above is refused once a piece of it is replaced.
-fn refusal(piece: Str, replacement: Str) -> Text {
-  _ = parse_frame(bolt.replace(piece, replacement)) catch e { return e.public_message() }
+const bolt = frame_with(by_edges(("-2.5", "10"), ("0", "10")))
+const jaws = by_center("120", "30", y: "60")
+
+// A frame with one of those, once a piece of it is replaced.
+fn bolt_with(piece: Str, replacement: Str) -> Text { bolt.replace(piece, replacement) }
+fn jaws_with(piece: Str, replacement: Str) -> Text { frame_with(jaws.replace(piece, replacement)) }
+
+// Why the line is refused.
+fn refusal(line: [u8]) -> Text {
+  _ = parse_frame(line) catch e { return e.public_message() }
   "accepted"
 }
 
 test "unless it says otherwise, both arms reach a grasp and its pick succeeds" {
   expect parse_frame(bolt) == [grasp_at("bolt", -2.5, 10)]
-  expect parse_frame(bolt.replace(`"score"`, `"reach":["right"],"pick_fails":true,"score"`))
+  expect parse_frame(bolt_with(`"score"`, `"reach":["right"],"pick_fails":true,"score"`))
     == [grasp_at("bolt", -2.5, 10, reach: [:right], pick_fails: true)]
 }
 
-test "a frame may have no grasps" { expect parse_frame(`{"grasps":[]}`) == [] }
+test "a frame may have no grasps" { expect parse_frame(frame([])) == [] }
 
 fn edges_in(line: Str) -> Edges {
   :edges(edges) = parse_frame(line)[0].footprint else panic("it's given by its edges")
   edges
 }
 
-fn edge(written: Str) -> Millimeters { edges_in(bolt.replace("-2.5", written)).x.from }
+fn edge(written: Str) -> Millimeters { edges_in(bolt_with("-2.5", written)).x.from }
 
 test "an edge is rounded to the nearest thousandth, in quotes or not" {
   quote = each("", `"`)
@@ -37,9 +44,8 @@ test "an edge is rounded to the nearest thousandth, in quotes or not" {
 }
 
 test "all four edges are rounded to thousandths, and the score isn't" {
-  line = `{"grasps":[{"object":"bolt","score":0.90001,"footprint":`
-    + `{"x":{"from":0.0004,"to":1.0005},"y":{"from":2.0016,"to":137.48291015625}}}]}`
-  grasp = parse_frame(line)[0]
+  footprint = by_edges(("0.0004", "1.0005"), ("2.0016", "137.48291015625"))
+  grasp = parse_frame(frame([grasp_on("bolt", footprint, "0.90001")]))[0]
   expect grasp.score == 0.90001
   expect grasp.footprint
     == :edges(Edges { x: Extent { from: 0, to: 1.001 }, y: Extent { from: 2.002, to: 137.483 } })
@@ -54,7 +60,7 @@ test "an edge that needs no rounding means just what it says" (exact: Millimeter
 }
 
 test "the lowest and highest edges are accepted" {
-  line = bolt.replace(`-2.5,"to":10`, `-9223372036854775.808,"to":9223372036854775.807`)
+  line = bolt_with(`-2.5,"to":10`, `-9223372036854775.808,"to":9223372036854775.807`)
   extent = edges_in(line).x
   expect extent.from.units == Int.min_value() and extent.to.units == Int.max_value()
 }
@@ -63,8 +69,8 @@ test "rounding makes no overlap, and hides none that's more than a thousandth de
   // These count ten-thousandths, so they include edges that need no rounding, and halves.
   for end in -25..=25 {
     for start in -25..=25 {
-      first = parse_frame(bolt.replace(`-2.5,"to":10`, "-1,\"to\":{end}e-4"))[0]
-      second = parse_frame(bolt.replace("-2.5", "{start}e-4"))[0]
+      first = parse_frame(bolt_with(`-2.5,"to":10`, "-1,\"to\":{end}e-4"))[0]
+      second = parse_frame(bolt_with("-2.5", "{start}e-4"))[0]
       overlaps = first.footprint.overlaps(second.footprint)
       if end <= start { expect not overlaps }
       if end - start > 10 { expect overlaps }
@@ -73,49 +79,41 @@ test "rounding makes no overlap, and hides none that's more than a thousandth de
 }
 
 test refusal {
-  "-2.5", "10"                     => `"grasps[0].footprint.x": must start below where it ends`
-  "-2.5", "11"                     => `"grasps[0].footprint.x": must start below where it ends`
-  "-2.5", "9.9995"                 => `"grasps[0].footprint.x": must start below where it ends`
-  "-2.5", "-9223372036854775.8085" => `"grasps[0].footprint.x.from": is out of range`
-  "-2.5", "1e999"                  => `"grasps[0].footprint.x.from": is out of range`
-  "-2.5", `"NaN"`                  => `"grasps[0].footprint.x.from": must be a number`
-  "-2.5", `"-Infinity"`            => `"grasps[0].footprint.x.from": must be a number`
-  "-2.5", `"+1"`                   => `"grasps[0].footprint.x.from": must be a number`
-  "-2.5", "[1]"                    => `"grasps[0].footprint.x.from": must be a number`
-  "-2.5", "null"                   => `"grasps[0].footprint.x.from": is null`
-  "-2.5", "-1e30"                  => `"grasps[0].footprint.x.from": is out of range`
-  "0.5", `"NaN"`                   => `"grasps[0].score": must be a finite number`
-  "0.5", "1e999"                   => `"grasps[0].score": is out of range`
-  `"score":0.5,`, ""               => `"grasps[0].score": is needed`
-  "bolt", " "                      => `"grasps[0].object": can't be blank`
-  "bolt", `a\nb`                   => `"grasps[0].object": can't have a control character`
-  "0.5", `0.5,"reach":["middle"]`  => `"grasps[0].reach[0]": must be left or right`
-  "0.5", `0.5,"raech":[]`          => `"grasps[0].raech": isn't allowed here. Did you mean reach?`
-  "0.5", "-NaN"                    => "must be JSON, but has a syntax error at byte 36"
-  "]}", ""                         => "must be JSON, but ends too soon"
+  bolt_with("-2.5", "10")                     => `"grasps[0].footprint.x": must start below where it ends`
+  bolt_with("-2.5", "11")                     => `"grasps[0].footprint.x": must start below where it ends`
+  bolt_with("-2.5", "9.9995")                 => `"grasps[0].footprint.x": must start below where it ends`
+  bolt_with("-2.5", "-9223372036854775.8085") => `"grasps[0].footprint.x.from": is out of range`
+  bolt_with("-2.5", "1e999")                  => `"grasps[0].footprint.x.from": is out of range`
+  bolt_with("-2.5", `"NaN"`)                  => `"grasps[0].footprint.x.from": must be a number`
+  bolt_with("-2.5", `"-Infinity"`)            => `"grasps[0].footprint.x.from": must be a number`
+  bolt_with("-2.5", `"+1"`)                   => `"grasps[0].footprint.x.from": must be a number`
+  bolt_with("-2.5", "[1]")                    => `"grasps[0].footprint.x.from": must be a number`
+  bolt_with("-2.5", "null")                   => `"grasps[0].footprint.x.from": is null`
+  bolt_with("-2.5", "-1e30")                  => `"grasps[0].footprint.x.from": is out of range`
+  bolt_with("0.5", `"NaN"`)                   => `"grasps[0].score": must be a finite number`
+  bolt_with("0.5", "1e999")                   => `"grasps[0].score": is out of range`
+  bolt_with(`"score":0.5,`, "")               => `"grasps[0].score": is needed`
+  bolt_with("bolt", " ")                      => `"grasps[0].object": can't be blank`
+  bolt_with("bolt", `a\nb`)                   => `"grasps[0].object": can't have a control character`
+  bolt_with("0.5", `0.5,"reach":["middle"]`)  => `"grasps[0].reach[0]": must be left or right`
+  bolt_with("0.5", `0.5,"raech":[]`)          => `"grasps[0].raech": isn't allowed here. Did you mean reach?`
+  bolt_with("0.5", "-NaN")                    => "must be JSON, but has a syntax error at byte 36"
+  bolt_with("]}", "")                         => "must be JSON, but ends too soon"
 }
 
 test "the first bare word has its path, whatever comes after it" {
   expected = `"grasps[0].score": must be a finite number`
-  expect refusal(`0.5,"footprint":{"x":{"from":-2.5`, `NaN,"footprint":{"x":{"from":NaN`)
-    == expected
-  expect refusal(bolt, `{"grasps":[{"score":Infinity`) == expected
+  expect refusal(bolt_with("0.5", "NaN").replace("-2.5", "NaN")) == expected
+  expect refusal(`{"grasps":[{"score":Infinity`) == expected
 }
 
 test "a byte order mark, as where two recordings were joined, changes no such error" {
-  line = bolt.replace(each("0.5", `"bolt"`), each("NaN", "-NaN"))
-  expect refusal(bolt, "\u{feff}{line}") == refusal(bolt, line)
+  line = bolt_with(each("0.5", `"bolt"`), each("NaN", "-NaN"))
+  expect refusal("\u{feff}{line}") == refusal(line)
 }
 
-const jaws = `{"center":{"x":120,"y":60},"length":90,"width":20,"degrees":30}`
-
-fn frame_with(footprint: Str) -> Text {
-  `{"grasps":[{"object":"bolt","score":0.5,"footprint":` + footprint + "}]}"
-}
-
-// The jaws above, once a piece of them is replaced.
 fn turned_with(piece: Str, replacement: Str) -> Turned {
-  footprint = parse_frame(frame_with(jaws.replace(piece, replacement)))[0].footprint
+  footprint = parse_frame(jaws_with(piece, replacement))[0].footprint
   :turned(turned) = footprint else panic("it's given by its center")
   turned
 }
@@ -141,53 +139,44 @@ test "turned jaws read back as they're written" {
   expect parse_frame(json.encode(Frame { grasps })) == grasps
 }
 
-// Why the jaws above are refused once a piece of them is replaced, after the footprint's path.
-fn turned_refusal(piece: Str, replacement: Str) -> Text {
-  _ = parse_frame(frame_with(jaws.replace(piece, replacement))) catch e {
-    return e.public_message().replace(`"`, "").replace("grasps[0].footprint", "")
-  }
-
-  "accepted"
+test refusal {
+  jaws_with("120", "100000.0004")                 => "accepted"
+  jaws_with("120", "100000.0005")                 => `"grasps[0].footprint.center.x": must be -100,000 to 100,000`
+  jaws_with("60", "-100000.0004")                 => "accepted"
+  jaws_with("60", "-100000.0005")                 => `"grasps[0].footprint.center.y": must be -100,000 to 100,000`
+  jaws_with("60", "1e30")                         => `"grasps[0].footprint.center.y": is out of range`
+  jaws_with("90", "10000.0004")                   => "accepted"
+  jaws_with("90", "10000.0005")                   => `"grasps[0].footprint.length": must be 1 to 10,000`
+  jaws_with("90", "-90")                          => `"grasps[0].footprint.length": must be 1 to 10,000`
+  jaws_with(":20", ":0.9994")                     => `"grasps[0].footprint.width": must be 1 to 10,000`
+  jaws_with("30", "360")                          => "accepted"
+  jaws_with("30", "-360")                         => "accepted"
+  jaws_with("30", "360.0001")                     => `"grasps[0].footprint.degrees": must be -360 to 360`
+  jaws_with("30", "-360.0001")                    => `"grasps[0].footprint.degrees": must be -360 to 360`
+  jaws_with("30", `"30"`)                         => `"grasps[0].footprint.degrees": must be a number`
+  jaws_with("30", `"NaN"`)                        => `"grasps[0].footprint.degrees": must be a finite number`
+  jaws_with("30", "1e999")                        => `"grasps[0].footprint.degrees": is out of range`
+  jaws_with(`degrees":30`, `radians":6.2832`)     => "accepted"
+  jaws_with(`degrees":30`, `radians":-6.2832`)    => "accepted"
+  jaws_with(`degrees":30`, `radians":6.28321`)    => `"grasps[0].footprint.radians": must be -6.2832 to 6.2832`
+  jaws_with(`degrees":30`, `radians":-6.28321`)   => `"grasps[0].footprint.radians": must be -6.2832 to 6.2832`
+  jaws_with("30", `30,"radians":0.5236`)          => `"grasps[0].footprint": must have exactly one of degrees and radians`
+  jaws_with(`,"degrees":30`, "")                  => `"grasps[0].footprint": must have exactly one of degrees and radians`
+  jaws_with("30", `30,"radians":null`)            => `"grasps[0].footprint.radians": is null`
+  jaws_with(`"center":{"x":120,"y":60},`, "")     => `"grasps[0].footprint.center": is needed`
+  jaws_with(`,"y":60`, "")                        => `"grasps[0].footprint.center.y": is needed`
+  jaws_with(`"length":90,`, "")                   => `"grasps[0].footprint.length": is needed`
+  jaws_with(`"width":20,`, "")                    => `"grasps[0].footprint.width": is needed`
+  jaws_with("60", `60,"z":0`)                     => `"grasps[0].footprint.center.z": isn't allowed here`
+  jaws_with("center", "centre")                   => `"grasps[0].footprint.centre": isn't allowed here. Did you mean center?`
+  jaws_with("30", `30,"y":{"from":0,"to":1}`)     => `"grasps[0].footprint.center": isn't allowed here`
+  frame_with(`{"x":{"from":0,"to":1},"width":1}`) => `"grasps[0].footprint.width": isn't allowed here`
+  frame_with("\{}")                               => `"grasps[0].footprint.x": is needed`
+  frame_with("null")                              => `"grasps[0].footprint": is null`
+  frame_with("[]")                                => `"grasps[0].footprint": must be an object`
 }
 
-test turned_refusal {
-  "120", "100000.0004"                      => "accepted"
-  "120", "100000.0005"                      => ".center.x: must be -100,000 to 100,000"
-  "60", "-100000.0004"                      => "accepted"
-  "60", "-100000.0005"                      => ".center.y: must be -100,000 to 100,000"
-  "60", "1e30"                              => ".center.y: is out of range"
-  "90", "10000.0004"                        => "accepted"
-  "90", "10000.0005"                        => ".length: must be 1 to 10,000"
-  "90", "-90"                               => ".length: must be 1 to 10,000"
-  ":20", ":0.9994"                          => ".width: must be 1 to 10,000"
-  "30", "360"                               => "accepted"
-  "30", "-360"                              => "accepted"
-  "30", "360.0001"                          => ".degrees: must be -360 to 360"
-  "30", "-360.0001"                         => ".degrees: must be -360 to 360"
-  "30", `"30"`                              => ".degrees: must be a number"
-  "30", `"NaN"`                             => ".degrees: must be a finite number"
-  "30", "1e999"                             => ".degrees: is out of range"
-  `degrees":30`, `radians":6.2832`          => "accepted"
-  `degrees":30`, `radians":-6.2832`         => "accepted"
-  `degrees":30`, `radians":6.28321`         => ".radians: must be -6.2832 to 6.2832"
-  `degrees":30`, `radians":-6.28321`        => ".radians: must be -6.2832 to 6.2832"
-  "30", `30,"radians":0.5236`               => ": must have exactly one of degrees and radians"
-  `,"degrees":30`, ""                       => ": must have exactly one of degrees and radians"
-  "30", `30,"radians":null`                 => ".radians: is null"
-  `"center":{"x":120,"y":60},`, ""          => ".center: is needed"
-  `,"y":60`, ""                             => ".center.y: is needed"
-  `"length":90,`, ""                        => ".length: is needed"
-  `"width":20,`, ""                         => ".width: is needed"
-  "60", `60,"z":0`                          => ".center.z: isn't allowed here"
-  "center", "centre"                        => ".centre: isn't allowed here. Did you mean center?"
-  "30", `30,"y":{"from":0,"to":1}`          => ".center: isn't allowed here"
-  jaws, `{"x":{"from":0,"to":1},"width":1}` => ".width: isn't allowed here"
-  jaws, "\{}"                               => ".x: is needed"
-  jaws, "null"                              => ": is null"
-  jaws, "[]"                                => ": must be an object"
-}
-
-// The next tests spoil each value of a good frame in turn. The frame has every field there is.
+// These make a good frame that has every field there is, so that each value can be spoiled in turn.
 table Form | footprint: Str {
   edges    | `{"x":{"from":-2.5,"to":10},"y":{"from":0,"to":1e1}}`
   degrees  | jaws
@@ -210,7 +199,7 @@ fn full_frame(shapes: Shapes) -> Text {
       + `"pick_fails":true,"score":0.5}`
   })
 
-  `{"grasps":[` + grasps.join(",") + "]}"
+  frame(grasps).trim()
 }
 
 // A value in a frame, and the text on either side of it, which is spaced as Python writes it.
@@ -249,15 +238,12 @@ fn spots_of(shapes: Shapes) -> List<Spot> {
   spots_in(Spot { path: "", before: "", value: full_frame(shapes), after: "" })
 }
 
-// Why the frame is refused with this in place of the spot's value.
-fn Spot.refusal(self, value: Str) -> Text {
-  _ = parse_frame("{@before}{value}{@after}") catch e { return e.public_message() }
-  "accepted"
-}
+// The frame, with this in place of the spot's value.
+fn Spot.holding(self, value: Str) -> Text { "{@before}{value}{@after}" }
 
 test "whichever field is repeated, the error has its path" (shapes: Shapes) {
   for spot in spots_of(shapes) {
-    expect spot.refusal(spot.value) == "accepted"
+    expect refusal(spot.holding(spot.value)) == "accepted"
 
     document = json.parse(spot.value)
     for member in document.root().as_object() else json.no_members {
@@ -267,7 +253,7 @@ test "whichever field is repeated, the error has its path" (shapes: Shapes) {
         for value in [member.value.json()[..], "null"] {
           // It comes last, so other fields may lie between the two.
           repeated = "{spot.value.trim_suffix("}")},\"{name}\":{value}}"
-          expect spot.refusal(repeated) == "\"{path.trim_prefix(".")}\": is repeated"
+          expect refusal(spot.holding(repeated)) == "\"{path.trim_prefix(".")}\": is repeated"
         }
       }
     }
@@ -285,7 +271,7 @@ test "a bare word has its path wherever a number was, and elsewhere its byte" (s
       "must be JSON, which doesn't allow NaN or Infinity, but has one at byte {spot.before.size}"
     }
 
-    expect spot.refusal(word) == expected
+    expect refusal(spot.holding(word)) == expected
   }
 }
 
@@ -293,8 +279,7 @@ test "no error advises null or a string, at whichever byte a word is added" (sha
   word = each_word()
   line = concat([each("", "\u{feff}"), full_frame(shapes)])
   for at in 0..=line.size {
-    _ = parse_frame(concat([line[..at], word, line[at..]])) catch e {
-      expect not e.public_message().contains("null") and not e.public_message().contains("string")
-    }
+    reason = refusal(concat([line[..at], word, line[at..]]))
+    expect not reason.contains("null") and not reason.contains("string")
   }
 }
