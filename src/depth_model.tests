@@ -4,6 +4,8 @@ import random
 import ./edges { Margin, Millimeters }
 import ./footprint { Footprint }
 import ./recording
+import ./tests/helpers/footprints { collide }
+import ./tests/helpers/frames { by_center, by_edges, frame, grasp_on }
 
 data Point { x: F64, y: F64 }
 type Form = edges | degrees | radians
@@ -19,22 +21,20 @@ fn Jaws.corners(self) -> List<Point> {
 
 fn Jaws.written(self) -> Text {
   (x, y) = (@center.x, @center.y)
-  size = "\"center\":\{\"x\":{x},\"y\":{y}},\"length\":{@length},\"width\":{@width}"
-  match @form {
-    :edges => "\{\"x\":{extent(x, @length)},\"y\":{extent(y, @width)}}"
-    :degrees => "\{{size},\"degrees\":{@degrees}}"
-    :radians => "\{{size},\"radians\":{@degrees.to_radians()}}"
+  if @form is :edges {
+    return by_edges(
+      ("{x - @length / 2.0}", "{x + @length / 2.0}"),
+      ("{y - @width / 2.0}", "{y + @width / 2.0}"),
+    )
   }
-}
 
-fn extent(middle: F64, size: F64) -> Text {
-  "\{\"from\":{middle - size / 2.0},\"to\":{middle + size / 2.0}}"
+  angle = if @form is :radians { @degrees.to_radians() } else { @degrees }
+  by_center("{x}", "{angle}", unit: @form.name, size: ("{@length}", "{@width}"), y: "{y}")
 }
 
 // What the program makes of it.
 fn Jaws.read(self) -> Footprint {
-  line = `{"grasps":[{"object":"bolt","score":1,"footprint":` + @written() + "}]}"
-  recording.parse_frame(line)[0].footprint
+  recording.parse_frame(frame([grasp_on("bolt", @written())]))[0].footprint
 }
 
 // The slides that leave them touching or overlapping fill a polygon, whose corners are among these
@@ -110,15 +110,10 @@ fn random_pair(seed: u64) -> (Jaws, Jaws, F64) {
   (a, b, 6.3 * rng.float())
 }
 
-fn overlap(a: Footprint, b: Footprint) -> Bool {
-  expect a.overlaps(b) == b.overlaps(a)
-  a.overlaps(b)
-}
-
 test "as written, a depth of 0.001 mm is no overlap, and one of just over 0.01 mm is" (seed: u64) {
   (a, b, heading) = random_pair(seed)
-  expect overlap(a.read(), slide_out(a, b, heading, 0.01).0.read())
-  expect not overlap(a.read(), slide_out(a, b, heading, 0.001).1.read())
+  expect collide(a.read(), slide_out(a, b, heading, 0.01).0.read())
+  expect not collide(a.read(), slide_out(a, b, heading, 0.001).1.read())
 }
 
 fn Jaws.boxed(self) -> Jaws {
@@ -128,19 +123,19 @@ fn Jaws.boxed(self) -> Jaws {
   Jaws { ..self, length, width, degrees: 0.0 }
 }
 
-test "the same depths apply to their bounding boxes" (seed: u64) {
+test "bounding boxes overlap at just over 0.01 mm deep, and not at 0.001 mm" (seed: u64) {
   (a, b, heading) = random_pair(seed)
   deep = Jaws { ..b, center: slide_out(a.boxed(), b.boxed(), heading, 0.01).0.center }
   shallow = Jaws { ..b, center: slide_out(a.boxed(), b.boxed(), heading, 0.001).1.center }
-  expect overlap(a.read().as_box(), deep.read().as_box())
-  expect not overlap(a.read().as_box(), shallow.read().as_box())
+  expect collide(a.read().as_box(), deep.read().as_box())
+  expect not collide(a.read().as_box(), shallow.read().as_box())
 }
 
 test "where either answer will do, jaws that overlap have boxes that do" (seed: u64) {
   (a, b, heading) = random_pair(seed)
   for wanted in [0.0055, 0.0065] {
     other = slide_out(a, b, heading, wanted).0.read()
-    if overlap(a.read(), other) { expect overlap(a.read().as_box(), other.as_box()) }
+    if collide(a.read(), other) { expect collide(a.read().as_box(), other.as_box()) }
   }
 }
 
@@ -155,20 +150,23 @@ fn Jaws.widened(self, margin: Margin) -> Jaws {
   Jaws { ..self, length: @length + 2.0 * F64(margin), width: @width + 2.0 * F64(margin) }
 }
 
-fn overlap_with(margin: Margin, as_boxes: Bool, a: Jaws, b: Jaws) -> Bool {
+fn collide_with(margin: Margin, as_boxes: Bool, a: Jaws, b: Jaws) -> Bool {
   (one, other) = (a.read().with_margin(margin), b.read().with_margin(margin))
-  if as_boxes { overlap(one.as_box(), other.as_box()) } else { overlap(one, other) }
+  if as_boxes { collide(one.as_box(), other.as_box()) } else { collide(one, other) }
 }
 
-test "the same depths apply to widened jaws, and to their boxes" (seed: u64, as_boxes: Bool) {
+test "widened jaws and their boxes overlap at just over 0.01 mm deep, and not at 0.001 mm" (
+  seed: u64,
+  as_boxes: Bool,
+) {
   (a, b, heading) = random_pair(seed)
   margin = random_margin(seed)
   (wide_a, wide_b) = (a.widened(margin), b.widened(margin))
   (one, other) = if as_boxes { (wide_a.boxed(), wide_b.boxed()) } else { (wide_a, wide_b) }
   deep = Jaws { ..b, center: slide_out(one, other, heading, 0.01).0.center }
   shallow = Jaws { ..b, center: slide_out(one, other, heading, 0.001).1.center }
-  expect overlap_with(margin, as_boxes, a, deep)
-  expect not overlap_with(margin, as_boxes, a, shallow)
+  expect collide_with(margin, as_boxes, a, deep)
+  expect not collide_with(margin, as_boxes, a, shallow)
 }
 
 fn Jaws.distance_to(self, point: Point) -> F64 {
@@ -191,5 +189,5 @@ test "jaws that are closer than twice the margin, less 0.01 mm, overlap" (seed: 
   a = random_jaws(edit rng, form)
   margin = random_margin(seed)
   (near, _) = slide_while(a, b, heading, moved => gap(a, moved) < 2.0 * F64(margin) - 0.01)
-  for as_boxes in [false, true] { expect overlap_with(margin, as_boxes, a, near) }
+  for as_boxes in [false, true] { expect collide_with(margin, as_boxes, a, near) }
 }

@@ -1,3 +1,6 @@
+// A test that doesn't call `simulate` runs the tasks in their usual order, and may rely on that. A
+// simulation may hold one arm up for a whole frame, which would look just like planners that run
+// one after the other.
 import sim
 import ./tests/helpers/model { can_end_with, clash }
 import ./tests/helpers/samples { Sample, Samples, chain, exchange_arms, grasp_at, grasps_of }
@@ -48,8 +51,6 @@ test "neither arm waits for the other's pick to claim a grasp of its own" {
   }
 }
 
-// The next five tests run the tasks in their usual order. A simulation may hold one arm up for a
-// whole frame, which would look just like planners that run one after the other.
 test "the starter gets a grasp that both arms want, and left's outcome still comes first" {
   starter = each(Arm.all)
   outcomes = replay([grasp_at("rod", 0, 10)], starter)

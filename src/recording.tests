@@ -1,5 +1,6 @@
 import ./direction { Direction }
-import ./edges { Extent, Edges, Millimeters }
+import ./edges { Edges, Millimeters }
+import ./tests/helpers/footprints { between }
 import ./tests/helpers/frames { by_center, by_edges, frame, grasp_on }
 import ./tests/helpers/samples { grasp_at }
 import ./turned { Center, Turned }
@@ -47,8 +48,7 @@ test "all four edges are rounded to thousandths, and the score isn't" {
   footprint = by_edges(("0.0004", "1.0005"), ("2.0016", "137.48291015625"))
   grasp = parse_frame(frame([grasp_on("bolt", footprint, "0.90001")]))[0]
   expect grasp.score == 0.90001
-  expect grasp.footprint
-    == :edges(Edges { x: Extent { from: 0, to: 1.001 }, y: Extent { from: 2.002, to: 137.483 } })
+  expect grasp.footprint == :edges(between((0, 1.001), (2.002, 137.483)))
 }
 
 test "an edge that needs no rounding means just what it says" (exact: Millimeters) {

@@ -1,7 +1,7 @@
 // Writes frames as a recording has them. Numbers are given as text, so that a test can spell one in
 // any way, or put something else in its place.
 import json
-import /src/grasp { Arm }
+import ../../grasp { Arm }
 import ./samples { Sample }
 
 // One line of a recording.

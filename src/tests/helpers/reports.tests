@@ -1,8 +1,8 @@
 // Writes what the command should print, and reads back what it did.
 import server/scenarios { CommandResult }
-import /src/choice { Collision }
-import /src/grasp { Arm }
-import /src/planner { Outcome }
+import ../../choice { Collision }
+import ../../grasp { Arm }
+import ../../planner { Outcome }
 
 const left_voids_the_nut = """
     left picked with grasp 1 (bolt)

@@ -1,7 +1,7 @@
 // Grasps for the other tests.
-import ../../edges { Extent, Edges, Millimeters }
-import ../../footprint { Footprint }
+import ../../edges { Millimeters }
 import ../../grasp { Arm, Grasp }
+import ./footprints { between }
 
 // A grasp whose jaws cover `from` to `to` along a strip of the bin floor.
 pub fn grasp_at(
@@ -12,8 +12,7 @@ pub fn grasp_at(
   reach: List<Arm> = [:left, :right],
   pick_fails: Bool = false,
 ) -> Grasp {
-  footprint = Footprint.edges(Edges { x: Extent { from, to }, y: Extent { from: 0, to: 10 } })
-  Grasp { object, footprint, score, reach, pick_fails }
+  Grasp { object, footprint: :edges(between((from, to), (0, 10))), score, reach, pick_fails }
 }
 
 // Generated frames use few objects, places and scores, so that rivals, touching edges and ties are
@@ -44,17 +43,14 @@ pub data Sample {
 pub type Samples = List<Sample> where it.size <= 7
 pub type Frames = List<Samples> where it.size <= 3
 
-fn extent(from: Place, size: Width) -> Extent {
-  Extent { from: Millimeters.units(from * 1000), to: Millimeters.units((from + size) * 1000) }
+fn span(from: Place, size: Width) -> (Millimeters, Millimeters) {
+  (Millimeters(from), Millimeters(from + size))
 }
 
 pub fn grasps_of(samples: [Sample]) -> List<Grasp> {
   samples.map(sample => Grasp {
     object: sample.object.name,
-    footprint: :edges(Edges {
-      x: extent(sample.x, sample.width),
-      y: extent(sample.y, sample.depth),
-    }),
+    footprint: :edges(between(span(sample.x, sample.width), span(sample.y, sample.depth))),
     score: F64(sample.score),
     reach: sample.reach.arms,
     pick_fails: sample.pick_fails,
