@@ -47,8 +47,10 @@ test "no claim or failure carries over to the next frame" with scenarios {
   })
 }
 
-test "an empty recording has totals of zero" with scenarios {
-  with_tool(() => { expect run_command("", input: "") == report_of([]) })
+test "a recording that's empty, or only has blank lines, has totals of zero" with scenarios {
+  with_tool(() => {
+    expect run_command("", input: each("", "\n  \r\n")) == report_of([])
+  })
 }
 
 test "a bad frame ends the replay, with its line and no totals" with scenarios {
@@ -58,9 +60,9 @@ test "a bad frame ends the replay, with its line and no totals" with scenarios {
   })
 }
 
-test "a recording that can't be read exits with 2" with scenarios {
+test "a recording that can't be read exits with 2, whatever is on standard input" with scenarios {
   with_tool(() => {
-    expect run_command("x")
+    expect run_command("x", input: each("", side_by_side()))
       == CommandResult { exit_code: 2, stderr: "grasp-claims: \"x\": no such file or folder\n" }
   })
 }

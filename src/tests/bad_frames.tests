@@ -25,6 +25,31 @@ test "turned jaws with two angles make a bad frame" with scenarios {
   })
 }
 
+test "a null angle makes a bad frame, even beside the other angle" with scenarios {
+  input = frame([grasp_on("bolt", by_center("120", `null,"radians":0.5`, y: "60"), reach: [:left])])
+  with_tool(() => {
+    expect run_command("", input: input) == refused_at(1, `"grasps[0].footprint.degrees": is null`)
+  })
+}
+
+test "a footprint that mixes the two forms is taken to be given by edges" with scenarios {
+  mixed = `{"center":{"x":120,"y":60},"x":{"from":100,"to":140},"y":{"from":0,"to":20}}`
+  with_tool(() => {
+    expect run_command("", input: bolt_and_nut(by_edges(("0", "40")), mixed))
+      == refused_at(1, `"grasps[1].footprint.center": isn't allowed here`)
+  })
+}
+
+test "a misspelled field is refused, and a blank line counts toward its line" with scenarios {
+  good = bolt_and_nut(by_edges(("0", "40")), by_edges(("40", "80")))
+  misspelled = good.replace(`"reach":["right"]`, `"raech":["right"]`)
+  reason = `"grasps[1].raech": isn't allowed here. Did you mean reach?`
+  with_tool(() => {
+    expect run_command("", input: "{good}\n{misspelled}{good}")
+      == refused_at(3, reason, printed_frames([:both]))
+  })
+}
+
 test "a repeated field's error has its path, even if both values are the same" with scenarios {
   two_angles = bolt_and_nut(by_edges(("0", "10")), by_center("120", `30,"degrees":45`, y: "60"))
   two_ends = bolt_and_nut(by_edges(("0", "10")), by_edges(("20", `30,"to":30`)))
@@ -43,6 +68,17 @@ test "a bare NaN or Infinity in place of a number has its path in the error" wit
       == refused_at(2, `"grasps[1].score": must be a finite number`, printed_frames([:both]))
     expect run_command("", input: no_start)
       == refused_at(1, `"grasps[1].footprint.x.from": must be a finite number`)
+  })
+}
+
+test "a bare Infinity as an angle has its path, with --bounding-boxes too" with scenarios {
+  bolt = by_edges(("0", "40"))
+  input = bolt_and_nut(bolt, by_edges(("40", "80")))
+    + bolt_and_nut(bolt, by_center("120", "Infinity", "radians", y: "60"))
+  reason = `"grasps[1].footprint.radians": must be a finite number`
+  with_tool(() => {
+    expect run_command(each("", "--bounding-boxes"), input: input)
+      == refused_at(2, reason, printed_frames([:both]))
   })
 }
 

@@ -3,9 +3,9 @@ import server/scenarios { CommandResult, run_command }
 import ../grasp { Arm }
 import ../main { with_tool }
 import ../planner { Outcome }
-import ./helpers/frames { by_edges, frame, frame_of_samples, grasp_on }
+import ./helpers/frames { bolt_and_nut, by_edges, frame, frame_of_samples, grasp_on }
 import ./helpers/model { can_end_with }
-import ./helpers/reports { read_frames }
+import ./helpers/reports { read_frames, report_of }
 import ./helpers/samples { Frames, Sample, chain, exchange_arms }
 
 fn one_bolt() -> Text { frame([grasp_on("bolt", by_edges(("0", "40")))]) }
@@ -71,6 +71,38 @@ test "when both arms want one object, either gets it and the other reports that"
 
       """)
     expect stdout.contains("{loser}: 0 picks, 0 failed picks, 1 collision avoided, 2 grasps lost\n")
+  })
+}
+
+test "names that differ in case, or in a trailing space, are two objects" with scenarios {
+  name = each("Bolt", "bolt ")
+  input = bolt_and_nut(by_edges(("0", "40")), by_edges(("50", "90"))).replace("nut", name)
+  stdout = report_of([:both, :both]).stdout.replace("nut", name)
+  with_tool(() => {
+    expect run_command("", input: input.repeat(2)) == CommandResult { stdout }
+  })
+}
+
+test "a grasp that neither arm reaches is in nobody's way, and isn't lost" with scenarios {
+  input = frame([
+    grasp_on("pin", by_edges(("0", "200")), "5", reach: []),
+    grasp_on("gear", by_edges(("0", "40")), "-2", reach: [:left], pick_fails: true),
+    grasp_on("gear", by_edges(("10", "50")), "-1", reach: [:left], pick_fails: true),
+    grasp_on("nut", by_edges(("100", "140")), "-3", reach: [:right]),
+  ])
+  stdout = """
+    frame 1
+      left failed with grasp 3 (gear)
+      left failed with grasp 2 (gear)
+      left picked nothing
+      right picked with grasp 4 (nut)
+    total for 1 frame
+      left: 0 picks, 2 failed picks, 0 collisions avoided, 0 grasps lost
+      right: 1 pick, 0 failed picks, 0 collisions avoided, 0 grasps lost
+
+    """
+  with_tool(() => {
+    expect run_command("", input: input) == CommandResult { stdout }
   })
 }
 

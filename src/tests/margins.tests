@@ -46,6 +46,15 @@ test "a margin applies to both forms in one frame, and may follow the file" with
   })
 }
 
+test "a margin is added to lengths in quotes, once they're rounded" with scenarios {
+  bolt = `{"degrees":90,"width":"20","length":"9e1","center":{"y":"0","x":"0"}}`
+  input = bolt_and_nut(by_edges((`"0"`, `"40.0004"`)), by_edges((`"4.5e1"`, `"85"`)))
+    + bolt_and_nut(bolt, by_edges((`"15"`, `"50"`), ("-10", "10")))
+  with_tool(files: [("bin.jsonl", input)], () => {
+    expect run_command("--margin=25e-1 bin.jsonl") == report_of([:both, :both])
+  })
+}
+
 test "a release revives a grasp that was only within the margin" with scenarios {
   input = frame([
     grasp_on("bolt", by_edges(("0", "40")), "0.9", reach: [:left], pick_fails: true),
