@@ -235,7 +235,7 @@ and claiming a grasp, or ending a pick.
 - Every grasp within an arm's reach that's better than its pick, or every one if it has no pick, has
   either failed or counts as lost.
 
-That proof (src/interleaving.stet) takes the planners' real steps one at a time. In the command,
+That proof (src/proofs/interleaving.stet) takes the planners' real steps one at a time. In the command,
 two tasks take them on a shared board, and starting those tasks and sharing the board are only
 tested. It's proved that each task takes steps until it's done, pauses during each pick and after
 each failed one, and waits just when its arm chose to wait, until that choice changes.

@@ -25,8 +25,9 @@ pub SharedBoard is Bin {
   }
 }
 
-// A proof can't follow shared state, so interleaving.stet takes the planners' steps on this. Both
-// providers must do nothing to the board but pass each call on.
+// The command doesn't use this. A proof can't follow shared state, so proofs/interleaving.stet
+// takes the planners' steps on it. It's kept beside SharedBoard because the two have to match: both
+// must do nothing to the board but pass each call on.
 pub type UnsharedBoard { pub board: Board }
 
 pub UnsharedBoard is Bin {

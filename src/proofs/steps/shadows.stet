@@ -1,5 +1,5 @@
 // A footprint's corners span just the shadow that's worked out from its center and its size.
-part of depth
+part of geometry
 
 proof fn box_has_the_shadow(footprint: Footprint) {
   spec own = footprint.rectangle()

@@ -1,5 +1,5 @@
 // If a line in any direction parts two rectangles, so does one along a side of one of them.
-part of depth
+part of geometry
 
 // A rectangle without its center.
 spec data Shape { side: Vector, length: Int, width: Int }

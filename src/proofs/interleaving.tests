@@ -1,6 +1,6 @@
-import ./choice { Collision }
-import ./tests/helpers/model { can_end_with }
-import ./tests/helpers/samples { Samples, grasp_at, grasps_of }
+import ../choice { Collision }
+import ../tests/helpers/model { can_end_with }
+import ../tests/helpers/samples { Samples, grasp_at, grasps_of }
 
 test "whichever arm steps first gets a contested grasp" {
   grasps = [grasp_at("rod", 0, 10)]

@@ -1,69 +1,16 @@
-// What holds of a replay in whatever order the arms take their steps. Tasks only switch between
-// steps, so each real replay is one of these. The command doesn't run this module.
+// The promises about a replay, which hold in whatever order the arms take their steps. Tasks only
+// switch between steps, so each real replay is one of these. The command doesn't run this module.
+part steps/invariants
+
 import ./account {
   has_every_loss, has_failed, has_true_collisions, has_true_losses, has_true_picks, picks_if_it_can,
   was_blocked,
 }
-import ./bin { Bin, UnsharedBoard }
-import ./board { Board, Status }
-import ./choice
-import ./grasp { Arm, Grasp, are_rivals }
-import ./planner { Outcome, Phase, Planner }
-
-// Whether the board shows just the claim that the planner thinks it holds.
-spec fn agrees(board: Board, arm: Arm, planner: Planner) -> Bool {
-  planner.outcome.arm == arm
-    and (if planner.phase is :picking(index) { index < board.grasps.size } else { true })
-    and (if planner.outcome.picked is some(index) {
-      index < board.grasps.size and planner.phase is :done
-    } else {
-      true
-    })
-    and every index in 0..board.grasps.size {
-      (board.statuses[index] == :picking(arm)) == (planner.phase == :picking(index))
-        and (board.statuses[index] == :picked(arm)) == (planner.outcome.picked == index)
-    }
-}
-
-// Whether what the planner has noted about its picks is true so far.
-spec fn notes_picks(board: Board, planner: Planner, other: Planner) -> Bool {
-  has_true_picks(board.grasps, planner.outcome, other.outcome)
-    and (every index in 0..board.grasps.size {
-      (board.statuses[index] is :failed) == has_failed(planner.outcome, other.outcome, index)
-    })
-    and (planner.phase is not :done
-      or picks_if_it_can(board.grasps, planner.outcome, other.outcome))
-}
-
-// The same, for the collisions that it has avoided and the grasps that it has lost.
-spec fn notes_losses(grasps: [Grasp], planner: Planner, other: Planner) -> Bool {
-  own = planner.outcome
-  under_way: Size? = if other.phase is :picking(index) { index } else { none }
-  has_true_collisions(grasps, own, other.outcome, under_way)
-    and has_true_losses(grasps, own)
-    and match planner.phase {
-      :picking(index) =>
-        has_every_loss(grasps, own, other.outcome, index) and not own.lost.has(index)
-      :done => has_every_loss(grasps, own, other.outcome, own.picked)
-      :free | :waiting => true
-    }
-}
-
-spec fn steps_in(phase: Phase) -> Int {
-  match phase {
-    :free => 3
-    :waiting => 2
-    :picking(_) => 1
-    :done => 0
-  }
-}
-
-// No more steps than this can follow. A failed pick starts an arm over, but uses up a grasp.
-spec fn steps_left(board: Board, one: Planner, other: Planner) -> Int {
-  3 * board.statuses.count(status => status is not :failed)
-    + steps_in(one.phase)
-    + steps_in(other.phase)
-}
+import ../bin { Bin, UnsharedBoard }
+import ../board { Board, Status }
+import ../choice
+import ../grasp { Arm, Grasp, are_rivals }
+import ../planner { Outcome, Phase, Planner }
 
 // An arm that's waiting stays in `bin.wait_for_revival` until it would choose something else.
 fn can_step(board: Board, planner: Planner) -> Bool {

@@ -1,7 +1,8 @@
-// What it means for an arm's outcome to be a true account of a frame. These are only for claims.
-import ./choice { is_better }
-import ./grasp { Grasp, are_rivals }
-import ./planner { Outcome }
+// What it means for an arm's outcome to be a true account of a frame. These are the terms of the
+// promises in interleaving.stet.
+import ../choice { is_better }
+import ../grasp { Grasp, are_rivals }
+import ../planner { Outcome }
 
 spec fn reaches(grasps: [Grasp], own: Outcome, index: Int) -> Bool {
   0 <= index < grasps.size and grasps[index].reach.has(own.arm)

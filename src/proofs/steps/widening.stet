@@ -1,5 +1,5 @@
 // A margin lengthens every shadow, by at least that margin at each end.
-part of depth
+part of geometry
 
 proof fn two_sides_are_longer(x: Int, y: Int, one: Int, other: Int, least: Int) {
   require x >= 0, y >= 0, x * x + y * y == one * other, one >= least, other >= least, least >= 0

@@ -1,5 +1,5 @@
 // The end of an edge's range is too far from any turned jaws to matter.
-part of depth
+part of geometry
 
 // No turned jaws reach further out than this many thousandths, even with a margin.
 const far = 200_000_000

@@ -1,5 +1,5 @@
-// What a margin does to an overlap.
-part of depth
+// The promises about --margin.
+part of geometry
 
 // Whether no edge is so near the end of its range that the margin would pass it.
 spec fn has_room(footprint: Footprint, margin: Margin) -> Bool {
