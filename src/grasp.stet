@@ -1,6 +1,6 @@
 // A candidate grasp, and when two of them are rivals.
 import json { Json }
-import ./footprint { Footprint, overlap }
+import ./geometry/footprint { Footprint, overlap }
 
 pub type Arm = left | right
 

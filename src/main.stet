@@ -3,9 +3,9 @@ import cli
 import io
 import json
 import system
-import ./edges { Margin }
+import ./geometry/edges { Margin }
 import ./planner
-import ./recording
+import ./reading/recording
 import ./report { Report }
 
 // Replays recorded vision frames through two arms' planners at once, and prints each arm's picks,

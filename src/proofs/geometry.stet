@@ -3,14 +3,14 @@
 part depth, boxes, margins
 part steps/shadows, steps/four_sides, steps/range_ends, steps/widening
 
-import ../direction { Direction, unit, x_axis }
-import ../edges { Edges, Extent, Margin }
-import ../footprint { Footprint, overlap }
-import ../rectangle {
+import ../geometry/direction { Direction, unit, x_axis }
+import ../geometry/edges { Edges, Extent, Margin }
+import ../geometry/footprint { Footprint, overlap }
+import ../geometry/rectangle {
   Rectangle, Vector, across, depth, dot, is_deep, is_deep_both_ways, is_deep_every_way, magnitude,
   middle, radius, tolerance, vector,
 }
-import ../turned { Turned }
+import ../geometry/turned { Turned }
 
 // Points are on a grid that's fine enough for every corner.
 const thousandth = 2 * unit

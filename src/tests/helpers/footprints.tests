@@ -1,6 +1,6 @@
 // Footprints for the other tests.
-import ../../edges { Edges, Extent, Millimeters }
-import ../../footprint { Footprint }
+import ../../geometry/edges { Edges, Extent, Millimeters }
+import ../../geometry/footprint { Footprint }
 
 pub fn between(x: (Millimeters, Millimeters), y: (Millimeters, Millimeters)) -> Edges {
   Edges { x: Extent { from: x.0, to: x.1 }, y: Extent { from: y.0, to: y.1 } }

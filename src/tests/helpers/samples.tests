@@ -1,5 +1,5 @@
 // Grasps for the other tests.
-import ../../edges { Millimeters }
+import ../../geometry/edges { Millimeters }
 import ../../grasp { Arm, Grasp }
 import ./footprints { between }
 

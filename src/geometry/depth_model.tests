@@ -3,9 +3,9 @@
 import random
 import ./edges { Margin, Millimeters }
 import ./footprint { Footprint }
-import ./recording
-import ./tests/helpers/footprints { collide }
-import ./tests/helpers/frames { by_center, by_edges, frame, grasp_on }
+import ../reading/recording
+import ../tests/helpers/footprints { collide }
+import ../tests/helpers/frames { by_center, by_edges, frame, grasp_on }
 
 data Point { x: F64, y: F64 }
 type Form = edges | degrees | radians

@@ -1,9 +1,9 @@
-import ./direction { Direction }
-import ./edges { Edges, Millimeters }
-import ./tests/helpers/footprints { between }
-import ./tests/helpers/frames { by_center, by_edges, frame, grasp_on }
-import ./tests/helpers/samples { grasp_at }
-import ./turned { Center, Turned }
+import ../geometry/direction { Direction }
+import ../geometry/edges { Edges, Millimeters }
+import ../tests/helpers/footprints { between }
+import ../tests/helpers/frames { by_center, by_edges, frame, grasp_on }
+import ../tests/helpers/samples { grasp_at }
+import ../geometry/turned { Center, Turned }
 
 fn frame_with(footprint: Str) -> Text { frame([grasp_on("bolt", footprint)]) }
 

@@ -1,6 +1,6 @@
 // Reads a recording, which has one frame of JSON on each line.
 import json { Json }
-import ./grasp { Grasp }
+import ../grasp { Grasp }
 
 const non_finite_words: List<Text> = ["NaN", "Infinity", "-Infinity"]
 const byte_order_mark = "\u{feff}"

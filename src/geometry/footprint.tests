@@ -1,6 +1,6 @@
 import ./direction { Direction }
 import ./edges { Millimeters }
-import ./tests/helpers/footprints { between, collide }
+import ../tests/helpers/footprints { between, collide }
 import ./turned { Center }
 
 fn jaws(

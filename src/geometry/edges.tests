@@ -1,4 +1,4 @@
-import ./tests/helpers/footprints { between }
+import ../tests/helpers/footprints { between }
 
 fn overlaps_square(other: Edges) -> Bool { between((0, 10), (0, 10)).overlaps(other) }
 

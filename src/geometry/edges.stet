@@ -2,7 +2,7 @@
 import decimal
 import format
 import json { Json }
-import ./rounding { Fraction, rounds_to }
+import ../reading/rounding { Fraction, rounds_to }
 
 // Exact, so that two edges that were recorded at the same place do touch.
 pub type Millimeters = Decimal(3)
