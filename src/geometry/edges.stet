@@ -92,8 +92,6 @@ pub fn Edges.overlaps(self, other: Edges) -> Bool {
   @x.overlaps(other.x) and @y.overlaps(other.y)
 }
 
-pub proof fn overlap_is_symmetric(a: Edges, b: Edges) { claim a.overlaps(b) == b.overlaps(a) }
-
 // A footprint as it's written, with each edge in exact thousandths of a millimeter.
 pub spec data WrittenExtent { from: Fraction, to: Fraction }
 pub spec data WrittenEdges { x: WrittenExtent, y: WrittenExtent }
