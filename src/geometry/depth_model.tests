@@ -1,7 +1,8 @@
 // A slow model of an overlap's depth, by the numbers as written. It works on corners in floats, and
 // shares no logic with the program.
 import random
-import ./edges { Margin, Millimeters }
+import ./edges { Margin }
+import ../millimeters { Millimeters }
 import ./footprint { Footprint }
 import ../reading/recording
 import ../tests/helpers/footprints { collide }

@@ -1,5 +1,5 @@
 import ./direction { Direction }
-import ./edges { Millimeters }
+import ../millimeters { Millimeters }
 import ../tests/helpers/footprints { between, collide }
 import ./turned { Center }
 

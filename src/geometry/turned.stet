@@ -1,7 +1,8 @@
 // A footprint that's given by its center, its size and an angle.
 import json { Json }
 import ./direction { Direction, unit }
-import ./edges { Edges, Extent, Margin, Millimeters }
+import ./edges { Edges, Extent, Margin }
+import ../millimeters { Millimeters }
 
 pub type Coordinate = Millimeters where -100_000 <= it <= 100_000, "must be -100,000 to 100,000"
 pub type Side = Millimeters where 1 <= it <= 10_000, "must be 1 to 10,000"

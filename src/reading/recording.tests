@@ -1,5 +1,6 @@
 import ../geometry/direction { Direction }
-import ../geometry/edges { Edges, Millimeters }
+import ../geometry/edges { Edges }
+import ../millimeters { Millimeters }
 import ../tests/helpers/footprints { between }
 import ../tests/helpers/frames { by_center, by_edges, frame, grasp_on }
 import ../tests/helpers/samples { grasp_at }

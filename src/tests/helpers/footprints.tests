@@ -1,5 +1,6 @@
 // Footprints for the other tests.
-import ../../geometry/edges { Edges, Extent, Millimeters }
+import ../../geometry/edges { Edges, Extent }
+import ../../millimeters { Millimeters }
 import ../../geometry/footprint { Footprint }
 
 pub fn between(x: (Millimeters, Millimeters), y: (Millimeters, Millimeters)) -> Edges {

@@ -1,5 +1,5 @@
 // Grasps for the other tests.
-import ../../geometry/edges { Millimeters }
+import ../../millimeters { Millimeters }
 import ../../grasp { Arm, Grasp }
 import ./footprints { between }
 
