@@ -1,5 +1,4 @@
 // A candidate grasp, and when two of them are rivals.
-import json { Json }
 import ./geometry/footprint { Footprint, overlap }
 
 pub type Arm = left | right
@@ -19,12 +18,12 @@ pub type ObjectName = Text
   where not it.is_blank(), "can't be blank",
     not it.chars.any(Char.is_unsafe_to_print), "can't have a control character"
 
-pub data Grasp is Json {
+pub data Grasp {
   object: ObjectName,
   footprint: Footprint,
   score: Score,
-  reach: List<Arm> = [:left, :right],  // the arms that can reach it
-  pick_fails: Bool = false,  // how a pick with it ends, which a planner only learns by trying
+  reach: List<Arm>,  // the arms that can reach it
+  pick_fails: Bool,  // how a pick with it ends, which a planner only learns by trying
 }
 
 pub spec fn are_rivals(a: Grasp, b: Grasp) -> Bool {

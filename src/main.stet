@@ -3,7 +3,8 @@ import cli
 import io
 import json
 import system
-import ./geometry/edges { Margin }
+import ./comparison { Comparison }
+import ./margin { Margin }
 import ./planner
 import ./reading/recording
 import ./report { Report }
@@ -19,8 +20,10 @@ data Options {
 
 Options is cli.Cli { recording as "RECORDING", margins as "--margin MM" }
 
-// The last one counts. They're a list so that each is checked, and not just that one.
-fn Options.margin(self) -> Margin { @margins.last() else 0 }
+// The last margin counts. They're a list so that each is checked, and not just that one.
+fn Options.comparison(self) -> Comparison {
+  Comparison { margin: @margins.last() else 0, bounding_boxes: @bounding_boxes }
+}
 
 type Failure = bad_frame(line_number: Int, reason: Text) | output_lost(io.Error)
 
@@ -35,15 +38,11 @@ fn replay_all(options: Options) {
     line_number += 1
     if line.trim().is_empty() { return }
 
-    var grasps = recording.parse_frame(line) catch json.Error(e) {
+    recorded = recording.parse_frame(line) catch json.Error(e) {
       fail Failure.bad_frame(line_number, e.public_message())
     }
 
-    for edit grasp in grasps {
-      grasp.footprint = grasp.footprint.with_margin(options.margin())
-      if options.bounding_boxes { grasp.footprint = grasp.footprint.as_box() }
-    }
-
+    grasps = options.comparison().grasps(recorded)
     starter = planner.starter_of(report.frames + 1)
     print(report.add_frame(grasps, planner.replay(grasps, starter)))
   })

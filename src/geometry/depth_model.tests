@@ -1,7 +1,8 @@
 // A slow model of an overlap's depth, by the numbers as written. It works on corners in floats, and
 // shares no logic with the program.
 import random
-import ./edges { Margin }
+import ../comparison { Comparison }
+import ../margin { Margin }
 import ../millimeters { Millimeters }
 import ./footprint { Footprint }
 import ../reading/recording
@@ -34,8 +35,9 @@ fn Jaws.written(self) -> Text {
 }
 
 // What the program makes of it.
-fn Jaws.read(self) -> Footprint {
-  recording.parse_frame(frame([grasp_on("bolt", @written())]))[0].footprint
+fn Jaws.read(self, margin: Margin = 0, bounding_boxes: Bool = false) -> Footprint {
+  recorded = recording.parse_frame(frame([grasp_on("bolt", @written())]))[0].footprint
+  Comparison { margin, bounding_boxes }.footprint(recorded)
 }
 
 // The slides that leave them touching or overlapping fill a polygon, whose corners are among these
@@ -152,8 +154,7 @@ fn Jaws.widened(self, margin: Margin) -> Jaws {
 }
 
 fn collide_with(margin: Margin, as_boxes: Bool, a: Jaws, b: Jaws) -> Bool {
-  (one, other) = (a.read().with_margin(margin), b.read().with_margin(margin))
-  if as_boxes { collide(one.as_box(), other.as_box()) } else { collide(one, other) }
+  collide(a.read(margin, as_boxes), b.read(margin, as_boxes))
 }
 
 test "widened jaws and their boxes overlap at just over 0.01 mm deep, and not at 0.001 mm" (

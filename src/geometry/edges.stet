@@ -9,22 +9,6 @@ pub data Extent { from: Millimeters, to: Millimeters }
 // A rectangle whose sides run along the bin's axes.
 pub data Edges is Json { x: Extent, y: Extent }
 
-// How much wider a footprint counts as, on each of its four sides.
-pub type Margin = Millimeters where 0 <= it <= 1000, "must be 0 to 1,000"
-
-pub fn Edges.with_margin(self, margin: Margin) -> Edges {
-  Edges { x: @x.with_margin(margin), y: @y.with_margin(margin) }
-}
-
-// A recorded edge may already be at the end of Millimeters' range, and then it stays there. No
-// footprint reaches beyond that, so going further would meet nothing more.
-fn Extent.with_margin(self, margin: Margin) -> Extent {
-  Extent {
-    from: Millimeters.units(@from.units.saturating_sub(margin.units)),
-    to: Millimeters.units(@to.units.saturating_add(margin.units)),
-  }
-}
-
 fn Extent.overlaps(self, other: Extent) -> Bool { @from < other.to and other.from < @to }
 
 // Whether the footprint covers the square micrometer whose lowest corner is at (x, y). Every edge

@@ -1,21 +1,5 @@
-import ./direction { Direction }
 import ../millimeters { Millimeters }
-import ../tests/helpers/footprints { between, collide }
-import ./turned { Center }
-
-fn jaws(
-  x: Millimeters,
-  y: Millimeters,
-  degrees: F64,
-  length: Millimeters = 90,
-  width: Millimeters = 20,
-) -> Footprint {
-  direction = Direction.at(degrees.to_radians())
-  :turned(Turned { center: Center { x, y }, length, width, direction })
-}
-
-const lowest = Millimeters.units(Int.min_value())
-const highest = Millimeters.units(Int.max_value())
+import ../tests/helpers/footprints { between, collide, highest, jaws, lowest }
 
 test "turned jaws that lie side by side, or only touch, don't overlap" {
   expect not collide(jaws(0, 0, 45.0), jaws(40, 0, 45.0))
@@ -82,45 +66,4 @@ test "the estimate changes no answer, as the largest jaws slide out of an overla
 
   // The depth falls from 0.0436 mm to 0.0003 mm, and two of those are within 0.0005 mm of the line.
   expect overlapping == 44 and unsettled == 2
-}
-
-fn collide_with(margin: Margin, a: Footprint, b: Footprint) -> Bool {
-  collide(a.with_margin(margin), b.with_margin(margin))
-}
-
-test "a margin widens each of the four sides, and keeps the center and the angle" {
-  expect Footprint.edges(between((0, 40), (-5, 20))).with_margin(2.5)
-    == :edges(between((-2.5, 42.5), (-7.5, 22.5)))
-  expect jaws(7, -3, 30.0).with_margin(0.001) == jaws(7, -3, 30.0, length: 90.002, width: 20.002)
-  expect jaws(0, 0, 45.0, 10_000, 10_000).with_margin(1000) == jaws(0, 0, 45.0, 12_000, 12_000)
-}
-
-test "widened footprints keep their square corners" {
-  // These corners are 5.66 mm apart.
-  expect collide_with(
-    2,
-    :edges(between((0, 10), (0, 10))),
-    :edges(between((13.999, 20), (13.999, 20))),
-  )
-  expect not collide_with(
-    2,
-    :edges(between((0, 10), (0, 10))),
-    :edges(between((14, 20), (13.999, 20))),
-  )
-
-  // Each of these corners moves out by 2.828 mm, from 7.071 mm.
-  expect collide_with(2, jaws(0, 0, 45.0, 10, 10), jaws(19.78, 0, 45.0, 10, 10))
-  expect not collide_with(2, jaws(0, 0, 45.0, 10, 10), jaws(19.8, 0, 45.0, 10, 10))
-}
-
-test "a margin holds between edges at either end of their range" {
-  everywhere = (lowest, highest)
-  last = Footprint.edges(between((highest - 0.001, highest), everywhere))
-  expect collide_with(1000, last, :edges(between((0, highest - 2000), everywhere)))
-  expect not collide_with(1000, last, :edges(between((0, highest - 2000.001), everywhere)))
-
-  first = Footprint.edges(between(everywhere, (lowest, lowest + 0.001)))
-  expect collide_with(1000, first, :edges(between(everywhere, (lowest + 2000, 0))))
-  expect not collide_with(1000, first, :edges(between(everywhere, (lowest + 2000.001, 0))))
-  expect not collide_with(1000, first, jaws(0, -100_000, 45.0, 10_000, 10_000))
 }

@@ -4,13 +4,15 @@ part depth, boxes, margins
 part steps/shadows, steps/four_sides, steps/range_ends, steps/widening
 
 import ../geometry/direction { Direction, unit, x_axis }
-import ../geometry/edges { Edges, Extent, Margin }
+import ../geometry/edges { Edges, Extent }
 import ../geometry/footprint { Footprint, overlap }
 import ../geometry/rectangle {
   Rectangle, Vector, across, depth, dot, is_deep, is_deep_both_ways, is_deep_every_way, magnitude,
   middle, radius, tolerance, vector,
 }
 import ../geometry/turned { Turned }
+import ../margin { Margin, edges_with_margin, with_margin }
+import ../reading/forms { RecordedFootprint }
 
 // Points are on a grid that's fine enough for every corner.
 const thousandth = 2 * unit

@@ -1,7 +1,8 @@
 // The promises about what rounding can do to an overlap between edges.
 part steps/rounded_order
 
-import ../geometry/edges { Edges, Extent, Margin }
+import ../geometry/edges { Edges, Extent }
+import ../margin { Margin, edges_with_margin }
 import ../reading/rounding { Fraction, rounds_to }
 
 // A footprint before it's rounded, with each edge in exact thousandths of a millimeter.
@@ -33,7 +34,7 @@ pub proof fn rounding_is_safe(
   require is_rounded_from(a.x, exact_a.x), is_rounded_from(a.y, exact_a.y)
   require is_rounded_from(b.x, exact_b.x), is_rounded_from(b.y, exact_b.y)
 
-  spec overlap = a.with_margin(margin).overlaps(b.with_margin(margin))
+  spec overlap = edges_with_margin(a, margin).overlaps(edges_with_margin(b, margin))
   spec gap = 2 * margin.units
 
   // It never makes footprints overlap that, as written and then widened, only touch or lie apart.

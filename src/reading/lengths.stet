@@ -8,6 +8,7 @@ import ./rounding
 
 // A length is rounded as it's read, so every other rule only sees the rounded one.
 pub Millimeters is Json {
+  // Json needs a writer too, though the command never writes any.
   fn put_to(self, edit out: json.Out, _: format.Levels) { out.put_units(@units, 3) }
 
   fn get_from<I: format.Reader of json.In>(edit input: I, _: format.Levels) -> Millimeters? {

@@ -1,3 +1,5 @@
+import ../comparison { Comparison }
+import ../grasp { Grasp }
 import ../geometry/direction { Direction }
 import ../geometry/edges { Edges }
 import ../millimeters { Millimeters }
@@ -15,6 +17,11 @@ const jaws = by_center("120", "30", y: "60")
 fn bolt_with(piece: Str, replacement: Str) -> Text { bolt.replace(piece, replacement) }
 fn jaws_with(piece: Str, replacement: Str) -> Text { frame_with(jaws.replace(piece, replacement)) }
 
+// The line's grasps, as they're compared when there are no options.
+fn grasps_in(line: Str) -> List<Grasp> {
+  Comparison { margin: 0, bounding_boxes: false }.grasps(parse_frame(line))
+}
+
 // Why the line is refused.
 fn refusal(line: [u8]) -> Text {
   _ = parse_frame(line) catch e { return e.public_message() }
@@ -22,8 +29,8 @@ fn refusal(line: [u8]) -> Text {
 }
 
 test "unless it says otherwise, both arms reach a grasp and its pick succeeds" {
-  expect parse_frame(bolt) == [grasp_at("bolt", -2.5, 10)]
-  expect parse_frame(bolt_with(`"score"`, `"reach":["right"],"pick_fails":true,"score"`))
+  expect grasps_in(bolt) == [grasp_at("bolt", -2.5, 10)]
+  expect grasps_in(bolt_with(`"score"`, `"reach":["right"],"pick_fails":true,"score"`))
     == [grasp_at("bolt", -2.5, 10, reach: [:right], pick_fails: true)]
 }
 
@@ -70,8 +77,8 @@ test "rounding makes no overlap, and hides none that's more than a thousandth de
   // These count ten-thousandths, so they include edges that need no rounding, and halves.
   for end in -25..=25 {
     for start in -25..=25 {
-      first = parse_frame(bolt_with(`-2.5,"to":10`, "-1,\"to\":{end}e-4"))[0]
-      second = parse_frame(bolt_with("-2.5", "{start}e-4"))[0]
+      first = grasps_in(bolt_with(`-2.5,"to":10`, "-1,\"to\":{end}e-4"))[0]
+      second = grasps_in(bolt_with("-2.5", "{start}e-4"))[0]
       overlaps = first.footprint.overlaps(second.footprint)
       if end <= start { expect not overlaps }
       if end - start > 10 { expect overlaps }
@@ -114,7 +121,7 @@ test "a byte order mark, as where two recordings were joined, changes no such er
 }
 
 fn turned_with(piece: Str, replacement: Str) -> Turned {
-  footprint = parse_frame(jaws_with(piece, replacement))[0].footprint
+  footprint = grasps_in(jaws_with(piece, replacement))[0].footprint
   :turned(turned) = footprint else panic("it's given by its center")
   turned
 }

@@ -50,10 +50,10 @@ proof fn turned_jaws_are_near(jaws: Footprint, line: Direction) {
   claim 0 <= radius(r, vector(line)) <= 48_000_000 * unit * unit
 }
 
-proof fn room_keeps_the_shadow(footprint: Footprint, margin: Margin, line: Vector) {
-  require footprint.is_recordable(), has_room(footprint, margin)
+proof fn room_keeps_the_shadow(footprint: RecordedFootprint, margin: Margin, line: Vector) {
+  require has_room(footprint, margin)
 
-  spec (r, wide) = (footprint.rectangle(), footprint.with_margin(margin).rectangle())
+  spec (r, wide) = (unwidened(footprint).rectangle(), with_margin(footprint, margin).rectangle())
   claim middle(wide, line) == middle(r, line) and radius(wide, line) == radius_with(r, margin, line)
 
   margin_widens_each_side(footprint, margin)
@@ -74,18 +74,23 @@ proof fn far_edges_miss(a: Footprint, jaws: Footprint) {
   turned_jaws_are_near(jaws, x_axis.across())
 }
 
-proof fn same_along(a: Footprint, jaws: Footprint, margin: Margin, side: Direction) {
-  require a.is_recordable(), jaws.is_recordable(), jaws is :turned(_)
-  require side.x == 0 or side.y == 0 or not lies_far_off(a.with_margin(margin))
+proof fn same_along(
+  a: RecordedFootprint,
+  jaws: RecordedFootprint,
+  margin: Margin,
+  side: Direction,
+) {
+  require jaws is :turned(_)
+  require side.x == 0 or side.y == 0 or not lies_far_off(with_margin(a, margin))
 
   spec line = vector(side)
-  claim is_deep(a.with_margin(margin).rectangle(), jaws.with_margin(margin).rectangle(), line)
-    == is_deep_with(a.rectangle(), jaws.rectangle(), margin, line)
+  claim is_deep(with_margin(a, margin).rectangle(), with_margin(jaws, margin).rectangle(), line)
+    == is_deep_with(unwidened(a).rectangle(), unwidened(jaws).rectangle(), margin, line)
 
   room_keeps_the_shadow(jaws, margin, line)
   if a is :edges(edges) {
-    spec wide = edges.with_margin(margin)
-    turned_jaws_are_near(jaws.with_margin(margin), side)
+    spec wide = edges_with_margin(edges, margin)
+    turned_jaws_are_near(with_margin(jaws, margin), side)
     edges_reach_their_front(edges, margin, line)
     edges_reach_their_front(wide, 0, line)
     stopped_tip_is_far(wide.x, edges.x, margin, side.x)
@@ -97,17 +102,17 @@ proof fn same_along(a: Footprint, jaws: Footprint, margin: Margin, side: Directi
   }
 }
 
-proof fn range_end_is_far(a: Footprint, jaws: Footprint, margin: Margin) {
-  require a.is_recordable(), jaws.is_recordable(), jaws is :turned(_)
+proof fn range_end_is_far(a: RecordedFootprint, jaws: RecordedFootprint, margin: Margin) {
+  require jaws is :turned(_)
 
-  spec (one, other) = (a.with_margin(margin).rectangle(), jaws.with_margin(margin).rectangle())
+  spec (one, other) = (with_margin(a, margin).rectangle(), with_margin(jaws, margin).rectangle())
   claim is_deep_every_way(one, other)
-    == is_deep_every_way_with(a.rectangle(), jaws.rectangle(), margin)
+    == is_deep_every_way_with(unwidened(a).rectangle(), unwidened(jaws).rectangle(), margin)
 
   same_along(a, jaws, margin, x_axis)
   same_along(a, jaws, margin, x_axis.across())
   if is_deep_both_ways(one, other, x_axis) {
-    far_edges_miss(a.with_margin(margin), jaws.with_margin(margin))
+    far_edges_miss(with_margin(a, margin), with_margin(jaws, margin))
     same_along(a, jaws, margin, one.direction)
     same_along(a, jaws, margin, one.direction.across())
     same_along(a, jaws, margin, other.direction)

@@ -18,11 +18,9 @@ proof fn margin_lengthens_shadow(r: Rectangle, margin: Margin, side: Direction) 
   two_sides_are_longer(cosine, sine, dot(own, own), dot(line, line), least)
 }
 
-proof fn no_overlap_is_shallow(a: Footprint, b: Footprint, margin: Margin) {
-  require a.is_recordable(), b.is_recordable()
-
-  claim a.with_margin(margin).overlaps(b.with_margin(margin))
-    or not is_deep_every_way_with(a.rectangle(), b.rectangle(), margin)
+proof fn no_overlap_is_shallow(a: RecordedFootprint, b: RecordedFootprint, margin: Margin) {
+  claim with_margin(a, margin).overlaps(with_margin(b, margin))
+    or not is_deep_every_way_with(unwidened(a).rectangle(), unwidened(b).rectangle(), margin)
 
   if a is :edges(one) and b is :edges(other) {
     edges_need_twice_the_margin(one, other, margin)
@@ -98,13 +96,14 @@ proof fn larger_jaws_have_larger_box(outer: Turned, inner: Turned) {
     >= inner.length.units * sine + inner.width.units * cosine
 }
 
-proof fn larger_margin_has_larger_box(footprint: Footprint, small: Margin, large: Margin) {
-  require footprint.is_recordable(), small <= large
+proof fn larger_margin_has_larger_box(footprint: RecordedFootprint, small: Margin, large: Margin) {
+  require small <= large
 
-  claim box_holds(footprint.with_margin(large).as_box(), footprint.with_margin(small).as_box())
+  claim box_holds(with_margin(footprint, large).as_box(), with_margin(footprint, small).as_box())
 
-  if footprint is :turned(jaws) {
-    larger_jaws_have_larger_box(jaws.with_margin(large), jaws.with_margin(small))
+  if with_margin(footprint, large) is :turned(outer)
+      and with_margin(footprint, small) is :turned(inner) {
+    larger_jaws_have_larger_box(outer, inner)
   }
 }
 
