@@ -23,7 +23,8 @@ pub data RecordedTurned {
 
 pub RecordedTurned is Json { null_is_none = false }
 
-const field_names: List<Text> = ["center", "length", "width", "degrees", "radians"]
+const edges_fields = format.names_of<Edges, json.Format>()
+const turned_fields = format.names_of<RecordedTurned, json.Format>()
 
 pub fn RecordedTurned.direction(self) -> Direction {
   match (@degrees, @radians) {
@@ -62,8 +63,8 @@ fn is_turned_next(take input: json.In) -> Bool? {
   var count = 0, is_turned = false
   while try input.more_entries(count) {
     name = try input.key()
-    if name == "x" or name == "y" { return false }
-    is_turned = is_turned or field_names.has(name)
+    if edges_fields.has(name) { return false }
+    is_turned = is_turned or turned_fields.has(name)
     _ = try input.skip()
     count += 1
   }

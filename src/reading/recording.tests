@@ -115,6 +115,14 @@ test "the first bare word has its path, whatever comes after it" {
   expect refusal(`{"grasps":[{"score":Infinity`) == expected
 }
 
+test "a bare word inside what should be a number, or in an unknown field, only has its byte" {
+  value = each(`[NaN]`, `{"from":NaN}`, `1,"tilt":NaN`)
+  line = each(bolt_with("0.5", value), bolt_with("-2.5", value), jaws_with("90", value))
+  at = line.find_bytes("NaN") else panic("it has the word")
+  expect refusal(line)
+    == "must be JSON, which doesn't allow NaN or Infinity, but has one at byte {at}"
+}
+
 test "a byte order mark, as where two recordings were joined, changes no such error" {
   line = bolt_with(each("0.5", `"bolt"`), each("NaN", "-NaN"))
   expect refusal("\u{feff}{line}") == refusal(line)
@@ -185,6 +193,7 @@ test refusal {
 }
 
 // These make a good frame that has every field there is, so that each value can be spoiled in turn.
+// A new field needs a place here.
 table Form | footprint: Str {
   edges    | `{"x":{"from":-2.5,"to":10},"y":{"from":0,"to":1e1}}`
   degrees  | jaws
