@@ -1,7 +1,7 @@
 // The part of the bin floor that an arm's open jaws occupy, and when two of them overlap.
 import ./direction { x_axis }
 import ./edges { Edges, share_area }
-import ./estimate { Small, max_thousandths, widened }
+import ./estimate { Small, max_thousandths }
 import ./rectangle { Rectangle, is_deep_every_way }
 import ./turned { Turned }
 
@@ -35,36 +35,27 @@ pub fn Footprint.rectangle(self) -> Rectangle {
   }
 }
 
-// The same rectangle, or none if an edge is too far out.
+// Its rectangle, or none if an edge is too far out. Looking at the edges is quicker than
+// `Small.of`, which would compare 128-bit numbers.
 inline fn Footprint.small(self) -> Small? {
-  claim if result is some(small) { widened(small) == @rectangle() }
+  claim if result is some(small) { small == @rectangle() }
 
   match self {
     :edges(Edges { x, y }) | :boxed(Edges { x, y }) => {
       if min(x.from.units, y.from.units) < -max_thousandths { return none }
       if max(x.to.units, y.to.units) > max_thousandths { return none }
-      Small {
-        twice_x: x.to.units + x.from.units,
-        twice_y: y.to.units + y.from.units,
-        length: x.to.units - x.from.units,
-        width: y.to.units - y.from.units,
-        direction: x_axis,
-      }
+      @rectangle()
     }
-    :turned(Turned { center, length, width, direction }) => Small {
-      twice_x: 2 * center.x.units,
-      twice_y: 2 * center.y.units,
-      length: length.units,
-      width: width.units,
-      direction,
-    }
+    :turned(_) => @rectangle()
   }
 }
 
 fn overlap_deeply(a: Footprint, b: Footprint) -> Bool {
   claim result == is_deep_every_way(a.rectangle(), b.rectangle())
 
-  if a.small() is some(one) and b.small() is some(other) and one.overlaps(other) is some(answer) {
+  if a.small() is some(one)
+      and b.small() is some(other)
+      and estimate.overlaps(one, other) is some(answer) {
     return answer
   }
 

@@ -59,9 +59,7 @@ test "the estimate changes no answer, as the largest jaws slide out of an overla
     other = jaws(Millimeters.units(thousandths), 0, 120.0, 10_000, 10_000)
     expect collide(big, other) == big.rectangle().overlaps(other.rectangle())
     if collide(big, other) { overlapping += 1 }
-    if big.small() is some(a) and other.small() is some(b) and a.overlaps(b) is none {
-      unsettled += 1
-    }
+    if estimate.overlaps(big.rectangle(), other.rectangle()) is none { unsettled += 1 }
   }
 
   // The depth falls from 0.0436 mm to 0.0003 mm, and two of those are within 0.0005 mm of the line.
