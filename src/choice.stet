@@ -59,6 +59,7 @@ fn candidates_for(board: Board, arm: Arm) -> List<Size> {
   }
 
   var candidates = List<Size>()
+  candidates.reserve(board.grasps.size)
   for index, grasp in board.grasps {
     if grasp.reach.has(arm) and board.statuses[index] is not :failed { candidates.push(index) }
   }
