@@ -1,4 +1,6 @@
-// The promises about how deep an overlap with turned jaws or a box has to be.
+// The promises about how deep an overlap with turned jaws or a box has to be. Their depths of 6
+// and 7 thousandths are README.md's. They're written out, here and in the steps, and don't come
+// from `tolerance`, so that a change to it fails these proofs.
 part of geometry
 
 pub proof fn shallow_is_no_overlap(a: Footprint, b: Footprint) {

@@ -10,7 +10,7 @@ import ../geometry/rectangle {
   Rectangle, Vector, across, depth, dot, is_deep, is_deep_both_ways, is_deep_every_way, magnitude,
   middle, radius, tolerance, vector,
 }
-import ../geometry/turned { Turned }
+import ../geometry/turned { Turned, max_side }
 import ../margin { Margin, edges_with_margin, with_margin }
 import ../reading/forms { RecordedFootprint }
 

@@ -81,7 +81,7 @@ pub proof fn range_changes_no_answer(a: RecordedFootprint, b: RecordedFootprint,
 }
 
 // Jaws that don't overlap with the margin are at least twice that apart, less 0.007 mm: however one
-// slides by up to that much, they at most touch.
+// slides by up to that much, they at most touch. The 7 is the depth that depth.stet promises.
 pub proof fn margin_keeps_jaws_apart(
   a: RecordedFootprint,
   b: RecordedFootprint,

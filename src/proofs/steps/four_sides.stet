@@ -96,9 +96,12 @@ proof fn short_slide_keeps_overlap(a: Rectangle, b: Rectangle, slide: Vector, si
 
   claim overrun(a, b, slide, side) > 0
 
+  // A dot product is at most the product of the two lengths. The slide's is the promised 6
+  // thousandths, and the side's is `unit`.
+  spec most = 6 * thousandth * unit
   product_of_dots(slide, slide, side)
-  prove dot(slide, side) * dot(slide, side) <= 144 * unit * unit * unit * unit
-  prove dot(slide, side) >= -12 * unit * unit
+  prove dot(slide, side) * dot(slide, side) <= most * most
+  prove dot(slide, side) >= -most
 }
 
 proof fn facing_sides_are_deep(a: Rectangle, b: Rectangle, r: Rectangle, line: Vector) {

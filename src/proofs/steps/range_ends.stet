@@ -45,9 +45,13 @@ proof fn turned_jaws_are_near(jaws: Footprint, line: Direction) {
   require jaws is :turned(_)
 
   spec r = jaws.rectangle()
+
+  // A center is at most 100,000 mm out along each axis.
   claim magnitude(middle(r, vector(line)))
     <= thousandth * 100_000_000 * (magnitude(line.x) + magnitude(line.y))
-  claim 0 <= radius(r, vector(line)) <= 48_000_000 * unit * unit
+
+  // A radius adds up two sides, each times a Dot, which is at most `2 * unit * unit`.
+  claim 0 <= radius(r, vector(line)) <= 2 * max_side.units * (2 * unit * unit)
 }
 
 proof fn room_keeps_the_shadow(footprint: RecordedFootprint, margin: Margin, line: Vector) {

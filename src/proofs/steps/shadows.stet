@@ -61,6 +61,9 @@ proof fn shallow_side_parts(a: Footprint, b: Footprint, side: Direction) {
 
   spec is_behind = middle(a.rectangle(), vector(side)) <= middle(b.rectangle(), vector(side))
   spec line = times(vector(side), if is_behind { 1 } else { -1 })
+
+  // The line is about half a thousandth long, so 13 of it make a slide of 6.5 thousandths. That's
+  // midway between the promised depths: enough to undo one of 6, and still within 7.
   spec slide = times(line, -13)
   prove is_within(slide, 7)
   parted_without_overrun(a, b, slide, line)
