@@ -42,10 +42,12 @@ None.
   without them. An angle can't be, and is read as a score is.
 - An edge that rounds to more than about 9.2e15 mm either way makes a bad frame, as does a score
   that's too large for a float, or an unknown field anywhere.
+- A repeated field is refused even if both values are the same. In quotes, `NaN` is only text, so an
+  object may have that name.
 - A null `degrees` or `radians` is refused, even beside the other.
 - A footprint that has an `x` or a `y` is taken to be given by edges, so if it mixes the two forms,
   the error names a field of the other. One that has no field of either form is taken that way too.
-- If a line isn't JSON, its error has no path, except for a bare word in place of a number. If a
-  line has several things wrong, the error may report any of them.
+- If a line isn't JSON, its error has no path, except for a bare word in place of a number. For one
+  anywhere else, it gives the byte. If a line has several things wrong, it may report any of them.
 - The frames before a bad one are printed, but no totals.
 - A margin is judged by its value, so `2.5000`, `+2.5` and `25e-1` all mean 2.5.

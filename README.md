@@ -1,14 +1,20 @@
 # Twin Arm Grasp Claims
 
-Replays recorded vision frames through the planners of two robot arms, `left` and `right`, which
-pick from one bin at the same time. Each claims the best grasp that it can reach, which voids every
-rival on the same object or with an overlapping jaw footprint. A failed pick releases its claim, and
-the arm tries its next best grasp.
+Two robot arms, `left` and `right`, pick from one bin at the same time. This command replays
+recorded vision frames through both arms' planners. It shows what each arm picks, and what keeping
+out of the other's way costs it.
 
-## Running it
+Each frame lists candidate grasps. A grasp names an object and a *footprint*, which is the rectangle
+that the open jaws occupy. Each arm claims the best grasp that it can reach. That voids the grasp's
+*rivals*, which are those on the same object or with an overlapping footprint. If the pick fails,
+the claim is released, and the arm tries its next best grasp.
+
+## Replaying a recording
+
+Build the command, and give it a recording. With no file, it reads standard input.
 
     stet build
-    tmp/main samples/bin.jsonl    # with no file, it reads standard input
+    tmp/main samples/bin.jsonl
 
 That prints:
 
@@ -31,81 +37,77 @@ That prints:
       left: 3 picks, 1 failed pick, 1 collision avoided, 1 grasp lost
       right: 3 picks, 0 failed picks, 2 collisions avoided, 2 grasps lost
 
-The arms take turns to start: `left` starts the odd frames and `right` the even ones, by the frame's
-number in the report. So a frame with no grasps counts, and a blank line doesn't. The arm that
-starts nearly always gets a grasp that both want, so a frame's result can depend on its place in the
-recording: frames 2 and 3 above have the same grasps. The report always lists `left` first.
+- An arm **avoids a collision** when the other arm's claim keeps it from its first choice. In frame
+  1, right wanted the bolt, which left held. Meeting the same claim again, with the same first
+  choice, counts only once.
+- An arm **loses a grasp** when it passes it over because of the other arm's claim, never tries it,
+  and picks with nothing better. In frame 1, right lost the bolt and the nut that overlaps it. In
+  frame 3 it lost nothing, since it got the nut once left's pick had failed. A lost grasp still
+  counts if the other arm's pick then fails, even if it's the very grasp that failed.
 
-Starting is only a head start. The planners race, so the report may differ between runs, which
-matters when you [compare margins or boxes](#comparing-runs).
+Left starts the odd frames and right the even ones, by the frame's number in the report, which
+always lists left first. The arm that starts nearly always gets a grasp that both want, which is why
+frames 2 and 3 differ, though they have the same grasps. But it's only a head start. The planners
+race, so [the report may differ between runs](#comparing-runs).
 
-It exits with 1 at the first bad frame, with 2 for a wrong argument or a recording that can't be
-read, and with 3 if output was lost.
+The command exits with 1 at the first bad frame, with 2 for a wrong argument or a recording that
+can't be read, and with 3 if output was lost.
 
-## The recording
+## Writing a recording
 
-Each line is one frame, `{"grasps":[…]}`, and each grasp in it looks like this:
+Each line is one frame, `{"grasps":[…]}`. A frame may have no grasps, and blank lines are skipped. A
+grasp looks like this:
 
     {"object":"gear","score":0.9,"footprint":{"x":{"from":100,"to":140},"y":{"from":50,"to":70}}}
 
 | Field | Meaning |
 |-|-|
-| `object` | The object's name, which no other object in the frame has. It's compared exactly, so `bolt` and `Bolt` are two objects |
-| `score` | Higher is better. Of equals, the one that's listed first is better |
-| `footprint` | The open jaws' rectangle, in millimeters, by its edges or [by its center](#turned-jaws) |
-| `reach` | The arms that can reach it, such as `["left"]`. Both, if it's left out |
-| `pick_fails` | `true` if a pick with it fails. It succeeds, if this is left out |
-
-An edge may have any number of decimal places, with or without an exponent. As it's read, it's
-rounded to the nearest 0.001 mm, going by its digits as written. An exact half goes away from zero:
-1.0005 is 1.001, and -1.0005 is -1.001. Every other rule applies to the rounded edges, so jaws that
-end at 10.000000000000002 only touch jaws that begin at 9.999999999999998, and a footprint that has
-no area once it's rounded is refused.
+| `object` | This names the object within its frame. `bolt` and `Bolt` are two objects. |
+| `score` | Higher is better. Of equals, the one that's listed first is better. |
+| `footprint` | This is in millimeters, and is given by its edges or by its center. |
+| `reach` | These arms can reach it, as in `["left"]`. Both can if it's left out. |
+| `pick_fails` | A pick with it fails if this is `true`, and succeeds if it's left out. |
 
 A score is read as the nearest 64-bit float. Scores that are then equal are a tie, which the first
 listed wins. So 0.1 ties with 0.10000000000000001, and 9007199254740992 with 9007199254740993.
 
-A field that's repeated makes a bad frame, even if both values are the same. The error gives the
-line and the field's path, which counts grasps from 0:
-
-    grasp-claims: line 2: "grasps[1].footprint.degrees": is repeated
-
-So does a bare `NaN`, `Infinity` or `-Infinity`. Where a number belongs, the error gives its path,
-and anywhere else its byte. In quotes it's only text, so an object may be named `"NaN"`.
-
-    grasp-claims: line 2: "grasps[1].score": must be a finite number
-
-### Turned jaws
-
-A footprint may instead be a rectangle around its center. One frame may have both forms.
+Jaws that are turned are given by their center. One frame may have both forms.
 
     "footprint":{"center":{"x":120,"y":60},"length":90,"width":20,"degrees":30}
 
-| Field | Meaning | Limits, which are allowed |
-|-|-|-|
-| `center` | Its `x` and `y` | -100,000 to 100,000 |
-| `length` | Its size along the angle | 1 to 10,000 |
-| `width` | Its size across the angle, which may exceed the length | 1 to 10,000 |
-| `degrees` | The angle, from the x axis toward the y axis | -360 to 360 |
-| `radians` | The same, in place of `degrees`. There must be exactly one of the two | -6.2832 to 6.2832 |
+The center's `x` and `y` may be -100,000 to 100,000. The length runs along the angle and the width
+across it, and each may be 1 to 10,000. The angle runs from the x axis toward the y axis. It's given
+either in `degrees`, from -360 to 360, or in `radians`, from -6.2832 to 6.2832.
 
-The center, length and width are rounded as edges are, and the limits apply once they are. A value
-outside its limits, a missing or unknown field, or a mix of the two forms makes a bad frame.
+Edges, centers, lengths and widths are rounded to the nearest 0.001 mm as they're read, by their
+digits as written. An exact half goes away from zero, so 1.0005 is 1.001. The limits and the other
+rules apply to the rounded numbers.
+
+A frame is bad if a field is missing, unknown, repeated or outside its limits, if it has a bare
+`NaN` or `Infinity`, or if a footprint has no area or mixes the two forms. The error gives the line
+and, where there is one, the field's path, which counts grasps from 0:
+
+    grasp-claims: line 2: "grasps[1].footprint.degrees": is repeated
+
+## When footprints overlap
 
 Two footprints that are given by edges overlap if they share any interior area. When either is given
-by its center, whatever its angle, what counts is the overlap's depth: the shortest distance that
-one must slide, in any direction, to leave them only touching. By the numbers as written:
+by its center, what counts is the *depth*, which is the shortest distance that one must slide to
+leave them only touching. By the numbers as written, they don't overlap at a depth of 0.001 mm or
+less, and do at more than 0.01 mm. In between it may go either way, but a pair always gets the same
+answer.
 
-- If they lie apart, touch, or overlap by 0.001 mm or less, they don't overlap.
-- If the depth is more than 0.01 mm, they overlap.
-- In between it may go either way, but a pair always gets the same answer.
+Two options change the footprints that are compared. Neither changes which frames are refused.
 
-### Comparing boxes
+- `--margin MM` makes each footprint MM millimeters wider on each of its four sides, and keeps its
+  center, its angle and its square corners. So with `--margin 2`, jaws need 4 mm between them side
+  by side, and up to 5.66 mm corner to corner. MM may be 0 to 1,000, with at most three decimal
+  places, and is never rounded. If it's repeated, every value must be valid, and the last counts.
+- `--bounding-boxes` replaces each footprint that's given by its center with the smallest rectangle
+  along the bin's axes that holds it, which is still judged by depth. Any margin is added first.
 
-With `--bounding-boxes`, each footprint that's given by its center counts as the smallest rectangle
-along the bin's axes that holds it, and those depths apply to that rectangle. The option changes
-neither which frames are refused nor anything about footprints that are given by edges. In
-samples/turned.jsonl, two pairs of jaws lie side by side at 45 degrees:
+In samples/turned.jsonl, two pairs of jaws lie side by side at 45 degrees, 8.28 mm apart. Both arms
+pick, as they also do with `--margin 4`:
 
     $ tmp/main samples/turned.jsonl
     frame 1
@@ -115,41 +117,7 @@ samples/turned.jsonl, two pairs of jaws lie side by side at 45 degrees:
       left: 1 pick, 0 failed picks, 0 collisions avoided, 0 grasps lost
       right: 1 pick, 0 failed picks, 0 collisions avoided, 0 grasps lost
 
-    $ tmp/main --bounding-boxes samples/turned.jsonl
-    frame 1
-      left picked with grasp 1 (bolt)
-      right picked nothing
-        avoided a collision: it wanted grasp 2 (nut) while left held grasp 1 (bolt)
-        lost to left: grasp 2 (nut)
-    total for 1 frame
-      left: 1 pick, 0 failed picks, 0 collisions avoided, 0 grasps lost
-      right: 0 picks, 0 failed picks, 1 collision avoided, 1 grasp lost
-
-### Keeping a margin
-
-With `--margin MM`, each footprint, in either form, counts as MM millimeters wider on each of its
-four sides. It keeps its center, its angle and its square corners. It's the widened footprints that
-are compared, by the rules above: exactly if both are given by edges, and otherwise by the two
-depths. So with `--margin 2`, jaws that lie side by side need 4 mm between them, and jaws that lie
-corner to corner may need up to 5.66 mm.
-
-MM is a decimal number from 0 to 1,000, with at most three decimal places. It's never rounded, so a
-finer one is a wrong argument. A margin of 0 changes nothing. The recording's limits apply before
-the margin is added, so the option doesn't change which frames are refused. If it's given more than
-once, every value must be valid, and the last one counts.
-
-With `--bounding-boxes` too, the jaws are widened first, and the box is the one that holds the
-widened jaws. So it keeps at least the margin around the jaws, and more if they're at a slant.
-
-The jaws in samples/turned.jsonl are 8.28 mm apart, which is room for a margin of 4 but not of 5:
-
-    $ tmp/main --margin 4 samples/turned.jsonl
-    frame 1
-      left picked with grasp 1 (bolt)
-      right picked with grasp 2 (nut)
-    total for 1 frame
-      left: 1 pick, 0 failed picks, 0 collisions avoided, 0 grasps lost
-      right: 1 pick, 0 failed picks, 0 collisions avoided, 0 grasps lost
+But there's no room for a margin of 5, and `--bounding-boxes` prints the same as this:
 
     $ tmp/main --margin 5 samples/turned.jsonl
     frame 1
@@ -161,7 +129,7 @@ The jaws in samples/turned.jsonl are 8.28 mm apart, which is room for a margin o
       left: 1 pick, 0 failed picks, 0 collisions avoided, 0 grasps lost
       right: 0 picks, 0 failed picks, 1 collision avoided, 1 grasp lost
 
-### Comparing runs
+## Comparing runs
 
 The planners race, so the totals vary between runs of one recording with the same options, mostly in
 large frames with failed picks. When you compare margins or boxes, repeat each run before you trust
@@ -173,108 +141,88 @@ margin's cost anywhere from 7 to 18 grasps.
 
 ## What's proved
 
+Each promise names the file in src that claims it, where you'll find its exact terms.
+
 ### Overlap
 
-These go by the numbers once they're read and rounded, which include each angle's sine and cosine.
-Reading them, and applying the options to every grasp, are [only tested](#whats-only-tested).
+These go by the numbers once they're read and rounded, including each sine and cosine.
 
-- Whether two footprints overlap is the same whichever way round it's asked, and no footprint is too
-  large for that check.
-- Two footprints that are given by edges overlap just when they share interior area.
-- When either is turned or is a bounding box, they don't overlap at a depth of 0.006 mm or less, and
-  do at more than 0.007 mm.
-- A bounding box holds its jaws, with less than 0.001 mm to spare on each side. Footprints that
-  overlap still do with `--bounding-boxes`, and one that's given by edges stays as it is.
-- A margin widens each side by just that much, and keeps the center and the angle. A margin of 0
-  changes nothing.
-- With a margin, two footprints that are given by edges overlap just when the gap between them is
-  less than twice the margin along both axes.
-- With or without bounding boxes, jaws that don't overlap with a margin are at least twice that
-  margin apart, less 0.007 mm.
-- With or without bounding boxes, footprints that overlap with one margin also overlap with any
-  larger one.
-- A margin can't push an edge past the end of its range, about 9.2e15 mm out. Stopping there changes
-  no overlap, though against a bounding box that's only tested.
+| Promise | Claimed in |
+|-|-|
+| The answer is the same either way round, and no footprint is too large to check. | geometry/footprint.stet |
+| Two footprints given by edges overlap just when they share interior area. | geometry/edges.stet |
+| Any other pair doesn't overlap at a depth of 0.006 mm or less, and does at over 0.007 mm. | proofs/depth.stet |
+| A box holds its jaws, with under 0.001 mm to spare on each side, and hides no overlap. | proofs/boxes.stet |
+| A margin widens each side by just that much, up to the [end of an edge's range](#whats-only-tested). | proofs/margins.stet |
+| Jaws that don't overlap with a margin, with or without boxes, are at least twice that far apart, less 0.007 mm. | proofs/margins.stet |
+| A larger margin keeps every overlap, with or without boxes. | proofs/margins.stet |
 
 ### Rounding
 
-- A number is rounded to the nearest thousandth, with an exact half going away from zero. Rounding
-  only refuses one that's beyond about 9.2e15 either way.
-- Between two footprints that are given by edges, rounding never makes an overlap where, as written,
-  they only touch or lie apart. It never hides one that's more than 0.001 mm deep along both axes.
-  With a margin, the same is true of the widened footprints.
+| Promise | Claimed in |
+|-|-|
+| A number is rounded to the nearest thousandth, with a half going away from zero. | reading/rounding.stet |
+| Between footprints given by edges, rounding never creates an overlap, or hides one that's over 0.001 mm deep along both axes. | proofs/rounded_edges.stet |
 
 ### Claims and picks
 
-Two grasps are rivals if they're on the same object or their footprints overlap. A claim is live
-unless its pick has failed. A grasp is open if it hasn't been tried and isn't voided.
+These hold for any frame, in whatever order the arms take their steps. A claim is *live* unless its
+pick has failed, and a grasp is *open* if it hasn't been tried and isn't voided.
 
-- No two live claims are rivals. An arm holds at most one, within its reach.
-- A claim voids all its open rivals and changes nothing else. A voided grasp can't be claimed.
-- A release revives just the rivals that conflict with no other live claim.
-- An arm chooses the best open grasp that it can reach. If there's none, it waits only while the
-  other arm's pick is under way, and stops only when every grasp that it can reach has failed or
-  conflicts with what the other arm picked.
-- An arm notes a collision avoided just when the other arm's claim keeps it from its first choice,
-  and it passes over just the grasps that are better than what it gets.
-
-The next rules hold for any frame, in whatever order the arms take their steps. A step is choosing
-and claiming a grasp, or ending a pick.
-
-- The replay ends, within 3 steps for each grasp and 6 more. The arms never both wait, an arm never
-  waits for one that has finished, and no step panics.
-- The arms' picks don't conflict. Each pick and failed pick is within the arm's reach and ends as
-  the recording says, and no grasp fails twice.
-- An arm goes without a pick only if each grasp that it can reach has failed or conflicts with the
-  other arm's pick.
-- Each collision that an arm avoids is counted once. Each one that's counted is between a grasp that
-  the arm can reach and a rival that the other arm claimed.
-- A grasp only counts as lost if the arm can reach it, never tried it, picked with nothing better,
-  and met the other arm's claim on it or on a rival. That claim's pick may then have failed, so a
-  lost grasp may be the one that failed, or be open again by the end of the frame.
-- Every grasp within an arm's reach that's better than its pick, or every one if it has no pick, has
-  either failed or counts as lost.
-
-That proof (src/proofs/interleaving.stet) takes the planners' real steps one at a time. In the command,
-two tasks take them on a shared board, and starting those tasks and sharing the board are only
-tested. It's proved that each task takes steps until it's done, pauses during each pick and after
-each failed one, and waits just when its arm chose to wait, until that choice changes.
-
-Last, each arm's totals start at 0, and a frame adds just that arm's picks, failed picks, collisions
-avoided and grasps lost.
+| Promise | Claimed in |
+|-|-|
+| No two live claims are rivals. An arm holds at most one, within its reach. | board.stet |
+| A claim voids just its open rivals, and a voided grasp can't be claimed. | board.stet |
+| A release revives just the rivals that conflict with no other live claim. | board.stet |
+| An arm chooses the best open grasp in its reach. It only waits if there's none and the other's pick is under way. | choice.stet |
+| An arm notes a collision just when the other's claim keeps it from its first choice. | choice.stet, planner.stet |
+| Each planner takes steps until it's done, and pauses during a pick and after a failed one. | planner.stet |
+| The steps come to an end. None panics, and the arms never both wait. | proofs/interleaving.stet |
+| An arm picks nothing only if each grasp in reach has failed or rivals the other's pick. | proofs/interleaving.stet |
+| Each pick is within reach and ends as recorded, and no grasp fails twice. | proofs/interleaving.stet |
+| Each collision is counted once, and is with a rival that the other arm claimed. | proofs/interleaving.stet |
+| A grasp is only lost if the arm met the other's claim on it or a rival, never tried it, and picked with nothing better. | proofs/interleaving.stet |
+| Every grasp in reach that's better than the arm's pick has failed or counts as lost. | proofs/interleaving.stet |
+| Each frame adds just an arm's own counts to its totals, which start at 0. | report.stet |
 
 ## What's only tested
 
-- The planners run at once, and a pause lets the other arm act: both can have a pick under way, and
-  after a failed pick, an arm that was waiting gets the next go. That's tested in the usual order
-  of tasks, and isn't promised in every order.
-- Neither arm is favored: they take turns to start, and in the usual order of tasks an even frame is
-  played as an odd one is, with the arms exchanged.
-- The shared board passes each call on as the unshared one does, and a waiting arm is woken when it
-  has something to claim or never will. So that the command ends rests on these tests as well as the
-  proof. Simulated runs look for conflicting claims at every step, and compare the results with a
-  slow model in which the arms take one step at a time.
-- Reading the recording, replaying each frame once, and the report's text. Tests read the printed
-  frames back, compare them with the model, and add them up to check the printed totals.
-- That an error has the right path. Tests repeat each field of random frames in turn, and put a bare
-  `NaN` or `Infinity` in place of each value.
-- That a score is read as the nearest float.
-- Finding an edge's digits and exponent in the JSON, and the shortcut that reads an edge which needs
-  no rounding.
-- That the two depths hold by the numbers as written, and that by those numbers a margin keeps jaws
-  twice that far apart, less 0.01 mm. Turning an angle into a sine and a cosine isn't proved, and
-  nor is the sum which says that rounding moves a depth by less than 0.0022 mm, or 0.004 mm between
-  boxes. Tests slide random footprints to each depth, and to that distance, by a slow model.
-- Reading turned jaws and every margin that's given, with their limits, and that `--margin` and then
-  `--bounding-boxes` are applied to every grasp.
-- Size: 200,000 frames of 10 grasps took 2 s, and so did one frame of a million with few failed
-  picks. With every edge written as a float's full digits, those frames took up to 3 s. Each attempt
-  looks at the whole frame, so thousands of failed picks in one frame are slow. A frame of rivals
-  that nearly all fail took 1 s with 5,000, 24 s with 20,000 and 4 minutes with 60,000. Turned
-  jaws took 1.0 to 1.6 times as long as their boxes given by edges, in long recordings and in
-  crowded frames. Adding a margin takes little time, though it can make a frame more crowded.
+- **Running both planners at once.** The proof takes their real steps one at a time. Starting the
+  two tasks, sharing the board and waking an arm that waits are only tested, so that the command
+  ends rests on tests too. Simulated runs look for conflicting claims at every step, and are
+  compared with a slow model.
+- **Fairness.** Neither arm is favored, both can have a pick under way, and after a failed pick an
+  arm that was waiting gets the next go. That's tested in the usual order of tasks, and isn't
+  promised in every order.
+- **Reading and printing.** Tests cover the recording's fields and limits, finding a number's
+  digits, the shortcut for one that needs no rounding, scores, errors and the report's text. They
+  also check that each frame is replayed once, and that every grasp gets its margin and then its
+  box.
+- **Depths and distances by the numbers as written.** Turning an angle into a sine and a cosine
+  isn't proved, and nor is how far rounding can move a depth. Tests slide random footprints to each
+  limit, using a slow model.
+- **The end of an edge's range against a box.** A margin can't push an edge further out than about
+  9.2e15 mm. It's proved that this changes no overlap, except against a bounding box.
+- **Size.** It took 2 to 3 s to replay 200,000 frames of 10 grasps, or one frame of a million with
+  few failed picks. Turned jaws took up to 1.6 times as long. Thousands of failed picks in one frame
+  are slow: 5,000 rivals took 1 s, and 20,000 took 24 s.
 
-It's checked at run time that nothing cancels a planner, and that a margin is only added to a
-footprint that's within the recording's limits. The command also still checks what the proof shows
-of the steps: that an arm holds no claim when it chooses, that its chosen grasp can be claimed, and
-that it only ends a pick that it began.
+It's checked at run time that nothing cancels a planner.
+
+## Finding your way in the code
+
+| Place | What's there |
+|-|-|
+| src/main.stet | The command, which takes each frame through the next four rows in turn |
+| src/reading | The readers, which turn a line into recorded grasps |
+| src/comparison.stet, margin.stet | The options, which turn those into the grasps that are compared |
+| src/planner.stet, bin.stet, choice.stet, board.stet | The two arms and their claims |
+| src/report.stet | The text that's printed |
+| src/geometry | Footprints, and whether two of them overlap |
+| src/proofs | Promises and the terms that they use. The command runs none of this |
+| src/proofs/steps | Steps toward those promises, which promise nothing themselves |
+| src/tests | Tests of the whole command by topic, and in helpers/ what all tests share |
+| test | Scripts that try the built command, including at size |
+
+A module's own tests lie beside it. To check a change, run `stet prove --thorough`, and then
+`stet test --thorough --scripts`. NOTES.md has the rules that must always hold, and some finer ones.

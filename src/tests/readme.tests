@@ -18,8 +18,12 @@ test "README.md's first example runs as shown" with scenarios {
 }
 
 test "README.md's examples of turned jaws, boxes and margins run as shown" with scenarios {
-  args = "{each("", "--bounding-boxes ", "--margin 4 ", "--margin 5 ")}samples/turned.jsonl"
-  with_tool(files: [("samples/turned.jsonl", turned_recording)], () => {
-    expect readme.contains("    $ tmp/main {args}\n{shown_for(args)}\n")
+  // Each example stands for another option too, which the text says prints the same.
+  (shown, also) = each(("", "--margin 4"), ("--margin 5 ", "--bounding-boxes"))
+  path = "samples/turned.jsonl"
+  with_tool(files: [(path, turned_recording)], () => {
+    printed = shown_for("{shown}{path}")
+    expect readme.contains("    $ tmp/main {shown}{path}\n{printed}\n")
+    expect readme.contains("`{also}`") and shown_for("{also} {path}") == printed
   })
 }
