@@ -62,10 +62,15 @@ inline fn depth_along_sides(a: Small, b: Small) -> Int {
   spec u = vector(a.direction)
   spec exact_cosine = magnitude(dot(u, vector(b.direction)))
   spec exact_sine = magnitude(dot(across(u), vector(b.direction)))
+
+  // The sides of `a` lie along the two lines.
   prove radius(a, u) == a.length * dot(u, u)
-  prove radius(a, across(u)) == a.width * dot(u, u)
+  prove radius(a, across(u)) == a.width * dot(u, u)  // The same goes for both sides.
+
+  // Those of `b` are at an angle to them.
   prove radius(b, u) == b.length * exact_cosine + b.width * exact_sine
-  prove radius(b, across(u)) == b.length * exact_sine + b.width * exact_cosine
+  prove radius(b, across(u)) == b.length * exact_sine + b.width * exact_cosine  // They swap.
+
   prove (along - unit) * unit <= radius(a, u) + radius(b, u) <= (along + unit) * unit by {
     own_side_is_close(a.length, a.direction)
     dividing_loses_little(b.length, exact_cosine)

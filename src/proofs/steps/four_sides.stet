@@ -127,7 +127,7 @@ proof fn total_is_overrun(a: Rectangle, b: Rectangle, slide: Vector, line: Vecto
   claim total(offset_of(a, b, slide), facing(a, line), facing(b, line), other)
     == overrun(a, b, slide, other)
 
-  facing_keeps_reach(a, line, other)
+  facing_keeps_reach(a, line, other)  // It's the same rectangle, whichever side describes it.
   facing_keeps_reach(b, line, other)  // The same goes for both.
 }
 

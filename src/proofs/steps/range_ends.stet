@@ -91,10 +91,10 @@ proof fn same_along(
   claim is_deep(with_margin(a, margin).rectangle(), with_margin(jaws, margin).rectangle(), line)
     == is_deep_with(unwidened(a).rectangle(), unwidened(jaws).rectangle(), margin, line)
 
-  room_keeps_the_shadow(jaws, margin, line)
+  room_keeps_the_shadow(jaws, margin, line)  // Turned jaws always have room for a margin.
   if a is :edges(edges) {
     spec wide = edges_with_margin(edges, margin)
-    turned_jaws_are_near(with_margin(jaws, margin), side)
+    turned_jaws_are_near(with_margin(jaws, margin), side)  // They can't reach a stopped edge.
     edges_reach_their_front(edges, margin, line)
     edges_reach_their_front(wide, 0, line)
     stopped_tip_is_far(wide.x, edges.x, margin, side.x)
@@ -102,7 +102,7 @@ proof fn same_along(
     stopped_tip_is_far(wide.y, edges.y, margin, side.y)
     stopped_tip_is_far(wide.y, edges.y, margin, -side.y)
   } else {
-    room_keeps_the_shadow(a, margin, line)
+    room_keeps_the_shadow(a, margin, line)  // These are turned jaws too.
   }
 }
 

@@ -23,7 +23,7 @@ proof fn no_overlap_is_shallow(a: RecordedFootprint, b: RecordedFootprint, margi
     or not is_deep_every_way_with(unwidened(a).rectangle(), unwidened(b).rectangle(), margin)
 
   if a is :edges(one) and b is :edges(other) {
-    edges_need_twice_the_margin(one, other, margin)
+    edges_need_twice_the_margin(one, other, margin)  // Two of these are compared exactly.
   } else {
     range_changes_no_answer(a, b, margin)
   }
@@ -116,7 +116,7 @@ proof fn larger_boxes_keep_overlap(a: Footprint, b: Footprint, big_a: Footprint,
       and b is :edges(other)
       and big_a is :edges(big)
       and big_b is :edges(big_other) {
-    prove if one.overlaps(other) { big.overlaps(big_other) }
+    prove if one.overlaps(other) { big.overlaps(big_other) }  // These are compared exactly.
   } else {
     prove if is_deep_both_ways(a.rectangle(), b.rectangle(), x_axis) {
       is_deep_both_ways(big_a.rectangle(), big_b.rectangle(), x_axis)
