@@ -4,10 +4,10 @@ import random
 import ../comparison { Comparison }
 import ../margin { Margin }
 import ../millimeters { Millimeters }
-import ./footprint { Footprint }
 import ../reading/recording
 import ../tests/helpers/footprints { collide }
 import ../tests/helpers/frames { by_center, by_edges, frame, grasp_on }
+import ./footprint { Footprint }
 
 data Point { x: F64, y: F64 }
 type Form = edges | degrees | radians

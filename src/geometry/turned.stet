@@ -1,7 +1,7 @@
 // A footprint that's given by its center, its size and an angle.
+import ../millimeters { Millimeters }
 import ./direction { Direction, unit }
 import ./edges { Edges, Extent }
-import ../millimeters { Millimeters }
 
 pub type Coordinate = Millimeters where -100_000 <= it <= 100_000, "must be -100,000 to 100,000"
 pub data Center { x: Coordinate, y: Coordinate }

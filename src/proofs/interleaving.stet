@@ -2,15 +2,15 @@
 // switch between steps, so each real replay is one of these. The command doesn't run this module.
 part steps/invariants
 
-import ./account {
-  has_every_loss, has_failed, has_true_collisions, has_true_losses, has_true_picks, picks_if_it_can,
-  was_blocked,
-}
 import ../bin { Bin, UnsharedBoard }
 import ../board { Board, Status }
 import ../choice
 import ../grasp { Arm, Grasp, are_rivals }
 import ../planner { Outcome, Phase, Planner }
+import ./account {
+  has_every_loss, has_failed, has_true_collisions, has_true_losses, has_true_picks, picks_if_it_can,
+  was_blocked,
+}
 
 // An arm that's waiting stays in `bin.wait_for_revival` until it would choose something else.
 fn can_step(board: Board, planner: Planner) -> Bool {

@@ -1,12 +1,12 @@
 import ../comparison { Comparison }
-import ../grasp { Grasp }
 import ../geometry/direction { Direction }
 import ../geometry/edges { Edges }
+import ../geometry/turned { Center, Turned }
+import ../grasp { Grasp }
 import ../millimeters { Millimeters }
 import ../tests/helpers/footprints { between }
 import ../tests/helpers/frames { by_center, by_edges, frame, grasp_on }
 import ../tests/helpers/samples { grasp_at }
-import ../geometry/turned { Center, Turned }
 
 fn frame_with(footprint: Str) -> Text { frame([grasp_on("bolt", footprint)]) }
 

@@ -1,9 +1,9 @@
 // Footprints for the other tests.
 import ../../geometry/direction { Direction }
 import ../../geometry/edges { Edges, Extent }
-import ../../millimeters { Millimeters }
 import ../../geometry/footprint { Footprint }
 import ../../geometry/turned { Center, Turned }
+import ../../millimeters { Millimeters }
 
 pub const lowest = Millimeters.units(Int.min_value())
 pub const highest = Millimeters.units(Int.max_value())

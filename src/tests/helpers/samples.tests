@@ -1,6 +1,6 @@
 // Grasps for the other tests.
-import ../../millimeters { Millimeters }
 import ../../grasp { Arm, Grasp }
+import ../../millimeters { Millimeters }
 import ./footprints { between }
 
 // A grasp whose jaws cover `from` to `to` along a strip of the bin floor.
